@@ -1,0 +1,52 @@
+// The state that all connections share. A change runs on a draft, so if it's refused or it panics,
+// the game stays as it was.
+import shared_state { SharedState, Table, Visitor }
+import ./names { Name }
+import ./refusal
+
+const max_news_size = 16 << 10
+
+pub shared port Shared = SharedState<Game>
+
+pub data Player {
+  news: Text = "",  // the lines that this player has yet to be sent
+}
+
+pub type Game { pub readonly players: Table<Name, Player> = Table() }
+
+pub fn Game.new() -> Game { Game {} }
+
+fn Game.visit_tables(edit self, edit visitor: Visitor) { @players.visit(edit visitor) }
+
+pub fn share(take game: Game) -> SharedState<Game> { shared_state.new(game, Game.visit_tables) }
+
+// ## Coming and going
+
+pub fn Game.join(edit self, name: Name) {
+  if @players.has(name) { fail refusal.because("That name is taken.") }
+  @tell_everyone("{name} slips into the den.")
+  @players.put(name, Player {})
+}
+
+pub fn Game.leave(edit self, name: Name) {
+  @players.remove(name)
+  @tell_everyone("{name} drifts away.")
+}
+
+// ## News
+
+// A player who has stopped reading loses the backlog, so that it can't grow without end.
+fn Player.tell(edit self, line: Str) {
+  if @news.size > max_news_size { @news = "* You fell behind, and missed some news.\n" }
+  @news.add("* {line}\n")
+}
+
+fn Game.tell_everyone(edit self, line: Str) {
+  for name in @players.keys() { @players.at_to_edit(name).tell(line) }
+}
+
+pub fn Game.has_news(self, name: Name) -> Bool { not @players.at(name).news.is_empty() }
+
+pub fn Game.take_news(edit self, name: Name) -> Text {
+  replace(edit @players.at_to_edit(name).news, "")
+}

@@ -1,0 +1,29 @@
+// A Few Patches of Skin: a server for a camouflage game, which is played one line at a time.
+import cli
+import net
+import system
+import tasks
+import server/listener
+import ./game { Shared }
+import ./talk
+
+data Options is cli.Cli {
+  listen: net.Address,  // where players connect
+}
+
+// The exit code is 2 for a bad option, and 1 for any other failure.
+fn main() {
+  system.private_file_modes()
+  options = cli.read<Options>("reef")
+  with Shared = game.share(game.Game()) {
+    has_listened = listener.serve(
+      options.listen.host,
+      options.listen.port,
+      talk.options,
+      port => Console.line("listening on {options.listen.line_with_port(port)}"),
+      connection => talk.handle_connection(edit connection),
+      talk.send_goodbye,
+    )
+    if not has_listened { tasks.quit(1) }
+  }
+}

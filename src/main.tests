@@ -1,0 +1,59 @@
+// These tests run the real main on a simulated network and clock.
+import tasks
+import server/scenarios { checkpoint, close, send_sigterm, write_bytes }
+
+fn with_server(scenario: fn()) {
+  scenarios.run(main, settings: ["--listen", "127.0.0.1:8090"], scenario)
+}
+
+// Sends a line on the named connection, which stays open, and returns the reply.
+fn send(connection: Str, line: Str) -> Text {
+  write_bytes(connection, "{line}\n", 1s).bytes().utf8_lossy()
+}
+
+fn receive(connection: Str) -> Text { write_bytes(connection, "", 1s).bytes().utf8_lossy() }
+
+fn join(name: Str) { expect send(name, name).contains("Welcome, {name}.") }
+
+test "players see each other come and go, and a name is free once its player has left"
+    with scenarios {
+  with_server(() => {
+    join("ann")
+    expect send("other", "Ann\r").ends_with("! That name is taken.\nWhat is your name?\n")
+    expect send("other", "b o").starts_with("! A name is")
+    expect send("other", "bo").starts_with("Welcome, bo.")
+    expect receive("ann") == "* bo slips into the den.\n"
+    expect send("ann", "who") == "ann\nbo\n"
+
+    close("other")
+    expect receive("ann") == "* bo drifts away.\n"
+    join("bo")
+    expect write_bytes("bo", "quit\n", 1s).is_closed()
+  })
+}
+
+test "of those who ask for a name at once, one gets it" with scenarios {
+  with_server(() => {
+    replies = simulate(only: [], () => tasks.map_index(3, i => send("client-{i}", "ann")))
+    expect replies.count(reply => reply.contains("Welcome, ann.")) == 1
+  })
+}
+
+test "a mistyped command doesn't end the game" with scenarios {
+  with_server(() => {
+    join("ann")
+    expect send("ann", "dance").starts_with("! That isn't a command.")
+    expect send("ann", "who").contains("ann")
+  })
+}
+
+test "a shutdown says goodbye, and doesn't wait for an idle player" with scenarios {
+  with_server(() => {
+    join("ann")
+    since = checkpoint()
+    send_sigterm()
+    expect since.exit_codes() == [0]
+    expect checkpoint().at - since.at < 1000
+    expect receive("ann") == "! The reef is closing.\n"
+  })
+}

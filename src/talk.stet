@@ -1,0 +1,99 @@
+// Handles one connection: it asks for a name, and then passes lines in, and replies and news out.
+import net
+import shared_state
+import tasks
+import server/listener
+import ./commands { Session }
+import ./game { Shared }
+import ./names { Name }
+
+const max_players = 200
+const max_line_size = 512
+const news_added = tasks.Notify.new()
+
+pub const options: listener.Options = listener.Options {
+  max_connections: max_players,
+  files_per_connection: 0,
+  memory_per_connection: 128 << 10,
+  shutdown_timeout: 4s,
+  limits: tasks.Limits { cpu: :per_slice(10s), memory: 16 << 20 },
+}
+
+// However a connection ends, its Seat is dropped, which takes the player off the reef.
+unique type Seat { name: Name } cleanup leave(name)
+
+fn leave(name: Name) {
+  shared_state.change(Shared, (game, tx) => {
+    game.leave(name)
+    tx.wake_all(news_added)
+  })
+}
+
+pub fn handle_connection(edit connection: listener.Connection) {
+  connection.send("A Few Patches of Skin\n")
+  seat = take_seat(edit connection)
+  connection.send("Welcome, {seat.name}.\n")
+  connection.idle_timeout = 1h
+
+  var session = Session { name: seat.name }
+  while not session.has_quit {
+    connection.send(shared_state.change(Shared, (game, _) => game.take_news(seat.name)))
+    connection.mark_idle()
+    line = connection.read_line_or(
+      max_line_size,
+      news_added,
+      () => shared_state.read(Shared, game => game.has_news(seat.name)),
+    ) else continue
+
+    connection.send(answer(edit session, tidy(line)))
+  }
+}
+
+fn take_seat(edit connection: listener.Connection) -> Seat {
+  loop {
+    connection.send("What is your name?\n")
+    connection.mark_idle()
+    line = connection.read_line(max_line_size)
+    return join(tidy(line)) catch refusal {
+      connection.send("! {refusal.reason}\n")
+      continue
+    }
+  }
+}
+
+fn join(word: Str) -> Seat {
+  name = names.parse(word)
+  shared_state.change(Shared, (game, tx) => {
+    game.join(name)
+    tx.wake_all(news_added)
+  })
+
+  Seat { name }
+}
+
+fn tidy(line: [u8]) -> Text { line.utf8_lossy().trim().lower_ascii() }
+
+fn answer(edit session: Session, line: Str) -> Text {
+  (reply, next) = shared_state.change(Shared, (game, tx) => {
+    var draft = session
+    text = commands.run(edit game, edit draft, line)
+    tx.wake_all(news_added)
+    (text, draft)
+  }) catch refusal {
+    return "! {refusal.reason}\n"
+  }
+
+  session = next
+  reply
+}
+
+// The listener calls this whenever a connection ends, unless handle_connection returned normally.
+pub fn send_goodbye(socket: net.Conn, reason: listener.EndReason) {
+  match reason {
+    :full => _ = Net.write(socket, "! The reef is full. Try again later.\n")
+    :draining => _ = Net.write(socket, "! The reef is closing.\n")
+    :idle => _ = Net.write(socket, "! You were silent for too long.\n")
+    :too_long => _ = Net.write(socket, "! That line is too long.\n")
+    :stopped(_) | :closed | :aborted => {}
+  }
+}
