@@ -1,0 +1,74 @@
+// An octopus's skin: a small grid of cells, painted by a short stack of rectangles.
+import arrays
+
+pub const width = 8
+pub const height = 6
+pub const cell_count = width * height
+pub const max_patches = 5
+
+pub type X = Int where 0 <= it < width
+pub type Y = Int where 0 <= it < height
+
+// A position in the stack. A patch in a higher slot covers one in a lower slot.
+pub type Slot = Int where 0 <= it < max_patches
+
+// Skin that no patch covers is pink, which no rock is.
+pub type Color = sand | slate | moss | coral | chalk | plum | pink
+
+// Stripes are one cell thick, and begin with the first color at the patch's top or left.
+pub type Fill = solid(Color) | rows(Color, Color) | columns(Color, Color)
+
+// The cells from one corner to the other, including both.
+pub data Area { left: X, top: Y, right: X, bottom: Y } where left <= right and top <= bottom
+
+pub const whole: Area = Area { left: 0, top: 0, right: width - 1, bottom: height - 1 }
+
+pub data Patch { area: Area, fill: Fill }
+
+// Sets one slot, or empties it.
+pub data Change { slot: Slot, patch: Patch? }
+
+// What's on the skin, and equally a disguise that's kept for later. It has no room for a rectangle
+// beyond the skin's limit.
+pub data Skin { slots: [Patch?; max_patches] = [none; max_patches] }
+
+// The color of each cell, a row at a time.
+pub type Picture = [Color; cell_count]
+
+pub fn Area.has(self, x: X, y: Y) -> Bool { @left <= x <= @right and @top <= y <= @bottom }
+
+fn Patch.color_at(self, x: X, y: Y) -> Color {
+  match @fill {
+    :solid(color) => color
+    :rows(first, second) => if (y - @area.top) % 2 == 0 { first } else { second }
+    :columns(first, second) => if (x - @area.left) % 2 == 0 { first } else { second }
+  }
+}
+
+pub fn Skin.color_at(self, x: X, y: Y) -> Color {
+  for slot in reverse 0..max_patches {
+    if @slots[slot] is some(patch) and patch.area.has(x, y) { return patch.color_at(x, y) }
+  }
+
+  :pink
+}
+
+pub fn Skin.picture(self) -> Picture {
+  arrays.filled_by(cell => @color_at(cell % width, cell / width))
+}
+
+pub fn Skin.patch_count(self) -> Size {
+  // **The limit.** No skin or disguise has more than five rectangles.
+  claim result <= 5
+
+  @slots.count(slot => slot is not none)
+}
+
+pub fn Skin.after(self, change: Change) -> Skin {
+  claim result.slots[change.slot] == change.patch
+  claim every slot: Slot { slot == change.slot or result.slots[slot] == @slots[slot] }
+
+  var changed = self
+  changed.slots[change.slot] = change.patch
+  changed
+}
