@@ -1,16 +1,24 @@
 // Carries out one line from a player, and words the reply.
+import ./drawing { Ink }
 import ./game { Game }
 import ./names { Name }
+import ./places
 import ./refusal
 import ./views
 
 // What a connection remembers between lines.
-pub data Session { name: Name, has_quit: Bool = false }
+pub data Session { name: Name, ink: Ink = :plain, has_quit: Bool = false }
 
 pub fn run(edit game: Game, edit session: Session, line: Str) -> Text {
   match line.words().list() {
     [] => ""
     ["who"] => views.who(game)
+    ["map"] => views.map(game, session.ink)
+    ["look", place] => views.look(game, places.parse(place), session.ink)
+    ["color", "on" | "off"] => {
+      session.ink = if line.ends_with("on") { :colored } else { :plain }
+      drawing.legend(session.ink)
+    }
     ["quit"] => {
       session.has_quit = true
       "Goodbye.\n"

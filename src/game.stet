@@ -2,6 +2,7 @@
 // the game stays as it was.
 import shared_state { SharedState, Table, Visitor }
 import ./names { Name }
+import ./reef { Reef }
 import ./refusal
 
 const max_news_size = 16 << 10
@@ -12,9 +13,9 @@ pub data Player {
   news: Text = "",  // the lines that this player has yet to be sent
 }
 
-pub type Game { pub readonly players: Table<Name, Player> = Table() }
+pub type Game { pub readonly reef: Reef, pub readonly players: Table<Name, Player> = Table() }
 
-pub fn Game.new() -> Game { Game {} }
+pub fn Game.new(seed: Int) -> Game { Game { reef: Reef(seed) } }
 
 fn Game.visit_tables(edit self, edit visitor: Visitor) { @players.visit(edit visitor) }
 

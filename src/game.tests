@@ -1,5 +1,5 @@
 test "a player who stops reading is told that news was lost" {
-  var game = Game()
+  var game = Game(1)
   game.join("ann")
   for _ in 0..1000 {
     game.join("bo")

@@ -9,13 +9,14 @@ import ./talk
 
 data Options is cli.Cli {
   listen: net.Address,  // where players connect
+  seed: Int = 1,        // which reef to grow
 }
 
 // The exit code is 2 for a bad option, and 1 for any other failure.
 fn main() {
   system.private_file_modes()
   options = cli.read<Options>("reef")
-  with Shared = game.share(game.Game()) {
+  with Shared = game.share(game.Game(options.seed)) {
     has_listened = listener.serve(
       options.listen.host,
       options.listen.port,

@@ -57,3 +57,18 @@ test "a shutdown says goodbye, and doesn't wait for an idle player" with scenari
     expect receive("ann") == "! The reef is closing.\n"
   })
 }
+
+test "color codes are sent only to a player who asks for them" with scenarios {
+  with_server(() => {
+    join("ann")
+    join("bo")
+    _ = send("ann", "color on")
+    for line in ["map", "look 34"] {
+      expect send("ann", line).contains("\u{1b}[48;5;")
+      expect not send("bo", line).contains("\u{1b}")
+    }
+
+    _ = send("ann", "color off")
+    expect send("ann", "look 34") == send("bo", "look 34")
+  })
+}

@@ -1,0 +1,29 @@
+// Where things are on the reef. A rock's number gives its row, 1 to 5, and then its column, 0 to 9.
+import ./refusal
+
+pub const columns = 10
+pub const rows = 5
+pub const first = columns
+pub const count = columns * rows
+
+pub type Place = Int where first <= it < first + count
+
+// Where octopuses start. No fish can see into it.
+pub const den: Place = 30
+
+pub fn row(place: Place) -> Int { place / columns }
+
+pub fn column(place: Place) -> Int { place % columns }
+
+pub fn parse(word: Str) -> Place {
+  if word == "den" { return den }
+  if word.to_int() is some(number) and Place.of(number) is some(place) { return place }
+  fail refusal.because("The rocks are numbered {first} to {first + count - 1}.")
+}
+
+pub fn title(place: Place) -> Text {
+  if place == den { "the den" } else { "rock {place}" }
+}
+
+expect parse("den") == 30 and parse("10") == 10 and parse("59") == 59
+expect parse(each("9", "60", "-30", "rock")) fails refusal.Refusal { .. }
