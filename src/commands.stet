@@ -3,7 +3,6 @@ import ./drawing { Ink }
 import ./game { Game }
 import ./names { Name }
 import ./places
-import ./refusal
 import ./views
 
 // What a connection remembers between lines.
@@ -23,6 +22,11 @@ pub fn run(edit game: Game, edit session: Session, line: Str) -> Text {
       session.has_quit = true
       "Goodbye.\n"
     }
-    else => fail refusal.because("That isn't a command.")
+    ["plan"] => views.plan(game, session.name)
+    ["stop"] => {
+      game.stop(session.name)
+      "You keep still.\n"
+    }
+    else => "Planned {game.order(session.name, line).with_noun("step", "steps")}.\n"
   }
 }

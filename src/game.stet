@@ -2,6 +2,8 @@
 // the game stays as it was.
 import shared_state { SharedState, Table, Visitor }
 import ./names { Name }
+import ./octopus { Octopus, Outcome, Step }
+import ./orders
 import ./reef { Reef }
 import ./refusal
 
@@ -10,6 +12,7 @@ const max_news_size = 16 << 10
 pub shared port Shared = SharedState<Game>
 
 pub data Player {
+  octopus: Octopus = Octopus(),
   news: Text = "",  // the lines that this player has yet to be sent
 }
 
@@ -32,6 +35,39 @@ pub fn Game.join(edit self, name: Name) {
 pub fn Game.leave(edit self, name: Name) {
   @players.remove(name)
   @tell_everyone("{name} drifts away.")
+}
+
+// ## Plans and ticks
+
+pub fn Game.octopus(self, name: Name) -> read Octopus { @players.at(name).octopus }
+
+// The steps that a line of orders would add to the player's plan.
+pub fn Game.steps_for(self, name: Name, line: Str) -> List<Step> {
+  orders.expand(line, @octopus(name).planned_pose())
+}
+
+// Adds a line of orders to the player's plan, and returns the number of steps that it took.
+pub fn Game.order(edit self, name: Name, line: Str) -> Size {
+  steps = @steps_for(name, line)
+  @players.at_to_edit(name).octopus.extend_plan(steps)
+  steps.size
+}
+
+pub fn Game.stop(edit self, name: Name) { @players.at_to_edit(name).octopus.stop() }
+
+pub fn Game.tick(edit self) {
+  for name in @players.keys() {
+    edit player = @players.at_to_edit(name)
+    outcome = player.octopus.tick()
+    player.report(outcome)
+  }
+}
+
+fn Player.report(edit self, outcome: Outcome) {
+  step = outcome.step else return
+  left = @octopus.plan.size
+  if step is :wait and left > 0 { return }
+  @tell("{orders.step_text(step)} ({if left == 0 { "plan done" } else { "{left} left" }})")
 }
 
 // ## News

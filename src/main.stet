@@ -7,9 +7,12 @@ import server/listener
 import ./game { Shared }
 import ./talk
 
+type Tick = Duration where it >= 1ms, "has to be at least 1ms"
+
 data Options is cli.Cli {
   listen: net.Address,  // where players connect
   seed: Int = 1,        // which reef to grow
+  tick: Tick = 2s,      // how long a tick lasts
 }
 
 // The exit code is 2 for a bad option, and 1 for any other failure.
@@ -24,6 +27,7 @@ fn main() {
       port => Console.line("listening on {options.listen.line_with_port(port)}"),
       connection => talk.handle_connection(edit connection),
       talk.send_goodbye,
+      background: () => talk.keep_time(options.tick),
     )
     if not has_listened { tasks.quit(1) }
   }

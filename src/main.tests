@@ -1,9 +1,9 @@
 // These tests run the real main on a simulated network and clock.
 import tasks
-import server/scenarios { checkpoint, close, send_sigterm, write_bytes }
+import server/scenarios { checkpoint, close, send_sigterm, wait, write_bytes }
 
 fn with_server(scenario: fn()) {
-  scenarios.run(main, settings: ["--listen", "127.0.0.1:8090"], scenario)
+  scenarios.run(main, settings: ["--listen", "127.0.0.1:8090", "--tick", "10s"], scenario)
 }
 
 // Sends a line on the named connection, which stays open, and returns the reply.
@@ -42,7 +42,7 @@ test "of those who ask for a name at once, one gets it" with scenarios {
 test "a mistyped command doesn't end the game" with scenarios {
   with_server(() => {
     join("ann")
-    expect send("ann", "dance").starts_with("! That isn't a command.")
+    expect send("ann", "dance").starts_with("! That isn't a command")
     expect send("ann", "who").contains("ann")
   })
 }
@@ -70,5 +70,23 @@ test "color codes are sent only to a player who asks for them" with scenarios {
 
     _ = send("ann", "color off")
     expect send("ann", "look 34") == send("bo", "look 34")
+  })
+}
+
+test "a plan is carried out a step a tick, however fast it was typed" with scenarios {
+  with_server(() => {
+    join("ann")
+    expect send("ann", "paint 1 all sand; paint 2 a1 moss\npaint 3 b1 plum")
+      == "Planned 2 steps.\nPlanned 1 step.\n"
+    expect send("ann", "wait; go w") == "! The reef ends there.\n"
+
+    wait(10s)
+    expect receive("ann") == "* paint 1 all sand (2 left)\n"
+    expect send("ann", "plan") == "paint 2 a1 moss; paint 3 b1 plum\n"
+    wait(10s)
+    expect receive("ann") == "* paint 2 a1 moss (1 left)\n"
+    expect send("ann", "stop") == "You keep still.\n"
+    wait(10s)
+    expect receive("ann") == ""
   })
 }

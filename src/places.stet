@@ -15,6 +15,28 @@ pub fn row(place: Place) -> Int { place / columns }
 
 pub fn column(place: Place) -> Int { place % columns }
 
+pub type Direction = n | s | e | w
+
+pub fn neighbor(place: Place, direction: Direction) -> Place? {
+  match direction {
+    :n => Place.of(place - columns)
+    :s => Place.of(place + columns)
+    :e => if column(place) == columns - 1 { none } else { place + 1 }
+    :w => if column(place) == 0 { none } else { place - 1 }
+  }
+}
+
+// The number of swims from one rock to another.
+pub fn distance(a: Place, b: Place) -> Size {
+  (row(a) - row(b)).abs() + (column(a) - column(b)).abs()
+}
+
+// Goes east or west first, and then north or south.
+pub fn next_toward(place: Place, goal: Place) -> Place {
+  eastward = (column(goal) - column(place)).sign()
+  if eastward != 0 { place + eastward } else { place + (row(goal) - row(place)).sign() * columns }
+}
+
 pub fn parse(word: Str) -> Place {
   if word == "den" { return den }
   if word.to_int() is some(number) and Place.of(number) is some(place) { return place }

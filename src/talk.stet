@@ -19,6 +19,16 @@ pub const options: listener.Options = listener.Options {
   limits: tasks.Limits { cpu: :per_slice(10s), memory: 16 << 20 },
 }
 
+// Runs the game's ticks until the server stops.
+pub fn keep_time(tick: Duration) {
+  while tasks.sleep(tick) is :woke {
+    shared_state.change(Shared, (game, tx) => {
+      game.tick()
+      tx.wake_all(news_added)
+    })
+  }
+}
+
 // However a connection ends, its Seat is dropped, which takes the player off the reef.
 unique type Seat { name: Name } cleanup leave(name)
 

@@ -1,6 +1,8 @@
 // The replies that only look at the game.
 import ./drawing { Ink }
 import ./game { Game }
+import ./names { Name }
+import ./orders
 import ./places { Place }
 
 pub fn who(game: Game) -> Text {
@@ -25,4 +27,10 @@ pub fn map(game: Game, ink: Ink) -> Text {
 pub fn look(game: Game, place: Place, ink: Ink) -> Text {
   drawing.page([places.title(place)] + drawing.grid(game.reef.rock(place), ink))
     + drawing.legend(ink)
+}
+
+pub fn plan(game: Game, name: Name) -> Text {
+  steps = game.octopus(name).plan
+  if steps.is_empty() { return "You have nothing planned.\n" }
+  "{steps.map(orders.step_text).join("; ")}\n"
 }

@@ -1,0 +1,32 @@
+import ./places { Place }
+import ./refusal { Refusal }
+
+fn steps_for(line: Str, start: Pose = Pose {}) -> List<Step> { expand(line, start) }
+
+fn expanded(line: Str) -> Text { steps_for(line).map(step_text).join("; ") }
+
+expect expanded("go e n; paint 2 b2:c3 moss;; wait 2; go den")
+  == "go 31; go 21; paint 2 b2:c3 moss; wait; wait; go 20; go den"
+
+test "nobody swims off the reef, or wraps around it" {
+  expect expanded(each("go w", "go n n n", "go s s s", "go 19 e")) fails Refusal {
+    reason: "The reef ends there.",
+  }
+}
+
+test "a plan has room for 60 steps" {
+  expect steps_for("wait 60").size == 60
+  expect steps_for(each("wait 60; go e", "wait 9223372036854775807")) fails Refusal { .. }
+}
+
+test "going to a rock takes a shortest way, one rock at a time" (from: Place, to: Place) {
+  var here = from
+  steps = steps_for("go {to}", Pose { place: from })
+  for step in steps {
+    :swim(next) = step else panic("going is all swimming")
+    expect places.distance(here, next) == 1
+    here = next
+  }
+
+  expect here == to and steps.size == places.distance(from, to)
+}
