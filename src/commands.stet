@@ -9,11 +9,13 @@ import ./views
 pub data Session { name: Name, ink: Ink = :plain, has_quit: Bool = false }
 
 pub fn run(edit game: Game, edit session: Session, line: Str) -> Text {
+  pose = game.octopus(session.name).pose
   match line.words().list() {
     [] => ""
     ["who"] => views.who(game)
     ["map"] => views.map(game, session.ink)
-    ["look", place] => views.look(game, places.parse(place), session.ink)
+    ["look"] => views.look(game, pose.skin, pose.place, session.ink)
+    ["look", place] => views.look(game, pose.skin, places.parse(place), session.ink)
     ["color", "on" | "off"] => {
       session.ink = if line.ends_with("on") { :colored } else { :plain }
       drawing.legend(session.ink)

@@ -1,9 +1,12 @@
 // The replies that only look at the game.
+import ./comparison
 import ./drawing { Ink }
 import ./game { Game }
 import ./names { Name }
 import ./orders
 import ./places { Place }
+import ./sight
+import ./skin { Skin }
 
 pub fn who(game: Game) -> Text {
   game.players.keys().sorted().map(name => "{name}\n").join("")
@@ -24,10 +27,14 @@ pub fn map(game: Game, ink: Ink) -> Text {
   drawing.page(lines)
 }
 
-pub fn look(game: Game, place: Place, ink: Ink) -> Text {
-  drawing.page([places.title(place)] + drawing.grid(game.reef.rock(place), ink))
-    + drawing.legend(ink)
+// Shows how a skin would look on a rock.
+pub fn look(game: Game, worn: Skin, place: Place, ink: Ink) -> Text {
+  rock = game.reef.rock(place)
+  glare = sight.glare(worn.picture(), rock)
+  "On {places.title(place)}: {edge_count(glare)}.\n{comparison.draw(worn, rock, ink)}"
 }
+
+fn edge_count(glare: Int) -> Text { glare.with_noun("edge", "edges") }
 
 pub fn plan(game: Game, name: Name) -> Text {
   steps = game.octopus(name).plan
