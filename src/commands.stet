@@ -13,7 +13,7 @@ pub fn run(edit game: Game, edit session: Session, line: Str) -> Text {
   match line.words().list() {
     [] => ""
     ["who"] => views.who(game)
-    ["map"] => views.map(game, session.ink)
+    ["map"] => views.map(game, session.name, session.ink)
     ["look"] => views.look(game, pose.skin, pose.place, session.ink)
     ["look", place] => views.look(game, pose.skin, places.parse(place), session.ink)
     ["color", "on" | "off"] => {
@@ -24,6 +24,7 @@ pub fn run(edit game: Game, edit session: Session, line: Str) -> Text {
       session.has_quit = true
       "Goodbye.\n"
     }
+    ["why"] => views.why(game, session.name, session.ink)
     ["plan"] => views.plan(game, session.name)
     ["stop"] => {
       game.stop(session.name)

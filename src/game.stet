@@ -1,8 +1,10 @@
 // The state that all connections share. A change runs on a draft, so if it's refused or it panics,
 // the game stays as it was.
 import shared_state { SharedState, Table, Visitor }
+import ./groupers { Watcher }
 import ./names { Name }
-import ./octopus { Octopus, Outcome, Step }
+import ./news
+import ./octopus { Octopus, Outcome, Sighting, Step }
 import ./orders
 import ./reef { Reef }
 import ./refusal
@@ -13,10 +15,16 @@ pub shared port Shared = SharedState<Game>
 
 pub data Player {
   octopus: Octopus = Octopus(),
+  watcher: Watcher? = none,
+  last_sighting: Sighting? = none,
   news: Text = "",  // the lines that this player has yet to be sent
 }
 
-pub type Game { pub readonly reef: Reef, pub readonly players: Table<Name, Player> = Table() }
+pub type Game {
+  pub readonly reef: Reef,
+  pub readonly now: Size = 0,
+  pub readonly players: Table<Name, Player> = Table(),
+}
 
 pub fn Game.new(seed: Int) -> Game { Game { reef: Reef(seed) } }
 
@@ -56,18 +64,18 @@ pub fn Game.order(edit self, name: Name, line: Str) -> Size {
 pub fn Game.stop(edit self, name: Name) { @players.at_to_edit(name).octopus.stop() }
 
 pub fn Game.tick(edit self) {
+  @now += 1
   for name in @players.keys() {
     edit player = @players.at_to_edit(name)
-    outcome = player.octopus.tick()
-    player.report(outcome)
+    outcome = player.octopus.tick(@reef, @now)
+    player.report(outcome, groupers.watcher(player.octopus.pose.place, @now))
   }
 }
 
-fn Player.report(edit self, outcome: Outcome) {
-  step = outcome.step else return
-  left = @octopus.plan.size
-  if step is :wait and left > 0 { return }
-  @tell("{orders.step_text(step)} ({if left == 0 { "plan done" } else { "{left} left" }})")
+fn Player.report(edit self, outcome: Outcome, watcher: Watcher?) {
+  if outcome.sighting is some(sighting) { @last_sighting = sighting }
+  for line in news.of_tick(@octopus, outcome, @watcher, watcher) { @tell(line) }
+  @watcher = watcher
 }
 
 // ## News

@@ -6,8 +6,8 @@ test "a player who stops reading is told that news was lost" {
     game.leave("bo")
   }
 
-  news = game.take_news("ann")
-  expect news.size < max_news_size + 100
-  expect news.starts_with("* You fell behind") and news.ends_with("* bo drifts away.\n")
+  text = game.take_news("ann")
+  expect text.size < max_news_size + 100
+  expect text.starts_with("* You fell behind") and text.ends_with("* bo drifts away.\n")
   expect not game.has_news("ann")
 }

@@ -90,3 +90,20 @@ test "a plan is carried out a step a tick, however fast it was typed" with scena
     expect receive("ann") == ""
   })
 }
+
+test "a bare octopus is noticed, then spotted, and can ask why" with scenarios {
+  with_server(() => {
+    join("ann")
+    expect send("ann", "why") == "No grouper has noticed you yet.\n"
+    _ = send("ann", "go 33; wait 20; go 39")
+    wait(80s)
+    heard = receive("ann")
+    expect heard.contains("* Mabel eyes you") and heard.contains("* Mabel spots you!")
+    expect send("ann", "plan") == "You have nothing planned.\n"
+    expect send("ann", "map").contains("You're at the den")
+
+    reply = send("ann", "why")
+    expect reply.starts_with("Mabel spotted you from") and reply.contains("On rock 33")
+    expect reply.contains("Your outline showed: |a1 /a1 /b1")
+  })
+}

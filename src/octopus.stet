@@ -1,9 +1,17 @@
 // One octopus: where it is, what it wears and what it means to do. Only this module can change it.
+import ./groupers { Watcher }
 import ./places { Place }
+import ./reef { Reef }
 import ./refusal { Refusal }
+import ./sight
 import ./skin { Change, Skin, Slot }
 
 pub const max_plan_size = 60
+
+// An octopus is spotted when the suspicion that it has drawn adds up to this.
+pub const alarm_limit = 100
+pub const calm_per_tick = 10
+pub type Alarm = Int where 0 <= it < alarm_limit
 
 // What an octopus does in one tick.
 pub type Step = swim(to: Place) | paint(Change) | wait
@@ -18,7 +26,13 @@ pub fn Pose.after(self, step: Step) -> Pose {
   }
 }
 
-pub type Octopus { pub readonly pose: Pose = Pose {}, pub readonly plan: List<Step> = [] }
+pub fn Pose.glare(self, reef: Reef) -> Size { sight.glare(@skin.picture(), reef.rock(@place)) }
+
+pub type Octopus {
+  pub readonly pose: Pose = Pose {},
+  pub readonly plan: List<Step> = [],
+  pub readonly alarm: Alarm = 0,
+}
   claim @plan.size <= max_plan_size
 
 pub fn Octopus.new() -> Octopus { Octopus {} }
@@ -51,10 +65,21 @@ pub fn Octopus.stop(edit self) {
 
 // ## Ticks
 
-// What happened to an octopus in one tick. `step` is none if it had nothing planned.
-pub data Outcome { step: Step? }
+// What a grouper saw in a tick when the octopus caught its eye.
+pub data Sighting {
+  watcher: Watcher,
+  pose: Pose,
+  has_moved: Bool,
+  suspicion: Int,
+  is_spotted: Bool,
+}
 
-pub fn Octopus.tick(edit self) -> Outcome {
+// What happened to an octopus in one tick. `step` is none if it had nothing planned.
+pub data Outcome { step: Step?, sighting: Sighting? }
+
+spec fn Octopus.will_swim(self) -> Bool { @plan.size > 0 and @plan[0] is :swim(_) }
+
+pub fn Octopus.tick(edit self, reef: Reef, now: Size) -> Outcome {
   // **One at a time.** No two slots change in the same tick.
   claim every a: Slot {
     every b: Slot {
@@ -64,8 +89,53 @@ pub fn Octopus.tick(edit self) -> Outcome {
     }
   }
 
-  if @plan.is_empty() { return Outcome { step: none } }
-  step = @plan.remove(0)
-  @pose = @pose.after(step)
-  Outcome { step }
+  // **Never spotted.** A motionless perfect match is safe, however high the alarm was before.
+  claim if not (old self).will_swim()
+      and sight.is_perfect(@pose.skin.picture(), reef.rock((old @pose).place)) {
+    result.sighting is none and @pose.place == (old @pose).place and @alarm <= old @alarm
+  }
+
+  // A grouper judges the octopus as it is after its step.
+  spec seen = if (old @plan).size > 0 { (old @pose).after((old @plan)[0]) } else { old @pose }
+  claim result.sighting == sighting_of(seen, (old self).will_swim(), old @alarm, reef, now)
+  claim @pose.place == if result.sighting?.is_spotted == true { places.den } else { seen.place }
+
+  step: Step? = if @plan.is_empty() { none } else { @plan.remove(0) }
+  @pose = @pose.after(step else :wait)
+
+  sighting = sighting_of(@pose, step is some(:swim(_)), @alarm, reef, now)
+  match sighting {
+    none => @alarm = max(@alarm - calm_per_tick, 0)
+    some(it) if it.is_spotted => @flee()
+    some(it) => @alarm += it.suspicion
+  }
+
+  Outcome { step, sighting }
+}
+
+fn sighting_of(pose: Pose, has_moved: Bool, alarm: Alarm, reef: Reef, now: Size) -> Sighting? {
+  // **Only mismatches and movement.** A grouper notices exactly when the edges that stand out, and
+  // any movement, come to more than it overlooks from where it is.
+  spec shown = sight.glare(pose.skin.picture(), reef.rock(pose.place))
+    + if has_moved { 20 } else { 0 }
+  claim (result is not none)
+    == (groupers.watcher(pose.place, now) is some(near)
+      and shown > groupers.tolerance(near.distance))
+  claim if result is some(it) {
+    it.pose == pose
+      and it.has_moved == has_moved
+      and it.suspicion == shown - groupers.tolerance(it.watcher.distance)
+      and it.is_spotted == (alarm + it.suspicion >= alarm_limit)
+  }
+
+  watcher = try groupers.watcher(pose.place, now)
+  suspicion = groupers.suspicion(pose.glare(reef), has_moved, watcher.distance)
+  if suspicion == 0 { return none }
+  Sighting { watcher, pose, has_moved, suspicion, is_spotted: alarm + suspicion >= alarm_limit }
+}
+
+fn Octopus.flee(edit self) {
+  @pose.place = places.den
+  @plan.clear()
+  @alarm = 0
 }

@@ -2,7 +2,9 @@
 import ./comparison
 import ./drawing { Ink }
 import ./game { Game }
+import ./groupers { Grouper }
 import ./names { Name }
+import ./news
 import ./orders
 import ./places { Place }
 import ./sight
@@ -12,19 +14,42 @@ pub fn who(game: Game) -> Text {
   game.players.keys().sorted().map(name => "{name}\n").join("")
 }
 
-pub fn map(game: Game, ink: Ink) -> Text {
+// Each rock takes two lines: its number and main color, and then who is there.
+pub fn map(game: Game, name: Name, ink: Ink) -> Text {
+  me = game.octopus(name)
   var lines = List<Text>()
   for row in 1..=places.rows {
-    var names = ""
+    var rocks = "", visitors = ""
     for place in row * places.columns..(row + 1) * places.columns {
       ground = if place == places.den { "()" } else { drawing.swatch(game.reef.ground(place), ink) }
-      names.add("{place}{ground}   ")
+      rocks.add("{place}{ground}   ")
+      visitors.add(markers(game, name, place).pad_end(7))
     }
 
-    lines.push(names)
+    lines.append([rocks, visitors])
   }
 
+  lines.push("@ you  & other octopuses  G grouper")
+  lines.push(Grouper.all.map(grouper => heading(grouper, game.now)).join(", "))
+  lines.push(
+    "You're at {places.title(me.pose.place)}, with {edge_count(me.pose.glare(game.reef))} showing. Alarm {me.alarm}."
+  )
   drawing.page(lines)
+}
+
+fn markers(game: Game, name: Name, place: Place) -> Text {
+  var text = ""
+  if game.octopus(name).pose.place == place { text.add("@") }
+  if game.players.any((other, player) => other != name and player.octopus.pose.place == place) {
+    text.add("&")
+  }
+
+  if Grouper.all.any(grouper => grouper.place(game.now) == place) { text.add("G") }
+  text
+}
+
+fn heading(grouper: Grouper, now: Size) -> Text {
+  "{grouper.title} {grouper.place(now)}>{grouper.next_place(now)}"
 }
 
 // Shows how a skin would look on a rock.
@@ -40,4 +65,19 @@ pub fn plan(game: Game, name: Name) -> Text {
   steps = game.octopus(name).plan
   if steps.is_empty() { return "You have nothing planned.\n" }
   "{steps.map(orders.step_text).join("; ")}\n"
+}
+
+// Shows the player as they were when they last caught a grouper's eye.
+pub fn why(game: Game, name: Name, ink: Ink) -> Text {
+  sighting = game.players.at(name).last_sighting else return "No grouper has noticed you yet.\n"
+  pose = sighting.pose
+  movement = if sighting.has_moved { " + {groupers.movement_glare} for swimming" } else { "" }
+  overlooked = groupers.tolerance(sighting.watcher.distance)
+  verb = if sighting.is_spotted { "spotted" } else { "noticed" }
+  [
+    "{sighting.watcher.grouper.title} {verb} you from {news.range(sighting.watcher)}: ",
+    "{edge_count(pose.glare(game.reef))}{movement} - {overlooked} overlooked = {sighting.suspicion} alarm.\n",
+    look(game, pose.skin, pose.place, ink),
+    comparison.list_edges(pose.skin, game.reef.rock(pose.place)),
+  ].join("")
 }

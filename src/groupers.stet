@@ -1,0 +1,71 @@
+// The groupers: where they patrol, and how much it takes to catch their eye.
+import ./places { Place }
+
+const ticks_per_rock = 2
+
+pub const sight_range = 2
+pub type Distance = Int where 0 <= it <= sight_range
+
+// Swimming draws as much attention as this many edges.
+pub const movement_glare = 20
+
+// Each goes clockwise around a rectangle of rocks forever, so players can learn their rounds.
+pub table Grouper | title: Str | north_west: Place | south_east: Place {
+  mabel           | "Mabel"    | 12                | 54
+  bruno           | "Bruno"    | 15                | 38
+  olga            | "Olga"     | 34                | 58
+  dov             | "Dov"      | 17                | 59
+}
+
+pub fn Grouper.place(self, now: Size) -> Place {
+  across = places.column(@south_east) - places.column(@north_west)
+  down = places.row(@south_east) - places.row(@north_west)
+  done = now / ticks_per_rock % (2 * (across + down))
+
+  // The second half of the round mirrors the first.
+  half = done % (across + down)
+  offset = min(half, across) + max(half - across, 0) * places.columns
+  if done == half { @north_west + offset } else { @south_east - offset }
+}
+
+pub fn Grouper.next_place(self, now: Size) -> Place { @place(now + ticks_per_rock) }
+
+pub data Watcher { grouper: Grouper, distance: Distance }
+
+// The nearest grouper that can see a rock. It's the only one whose opinion counts.
+pub fn watcher(place: Place, now: Size) -> Watcher? {
+  claim if place == places.den { result is none }
+  claim if result is some(it) { it.distance == places.distance(it.grouper.place(now), place) }
+
+  if place == places.den { return none }
+  grouper = try Grouper.all.min_by(each => places.distance(each.place(now), place))
+  Watcher { grouper, distance: try Distance.of(places.distance(grouper.place(now), place)) }
+}
+
+// How many edges a grouper overlooks.
+pub table tolerance(distance: Distance) -> Size {
+  0    => 6
+  1    => 14
+  else => 22
+}
+
+// How much a grouper's suspicion grows in one tick.
+pub fn suspicion(glare: Size, has_moved: Bool, distance: Distance) -> Int {
+  claim result >= 0
+
+  max(glare + (if has_moved { movement_glare } else { 0 }) - tolerance(distance), 0)
+}
+
+// A better match, keeping still and keeping away can only help.
+pub proof fn care_never_hurts(
+  glare: u8,
+  less_glare: u8,
+  has_moved: Bool,
+  near: Distance,
+  far: Distance,
+) {
+  require less_glare <= glare, near <= far
+
+  claim suspicion(less_glare, has_moved, far) <= suspicion(glare, has_moved, near)
+  claim suspicion(glare, false, near) <= suspicion(glare, has_moved, near)
+}
