@@ -1,11 +1,13 @@
 // The state that all connections share. A change runs on a draft, so if it's refused or it panics,
 // the game stays as it was.
 import shared_state { SharedState, Table, Visitor }
+import ./crabs { Nests }
 import ./groupers { Watcher }
 import ./names { Name }
 import ./news
 import ./octopus { Octopus, Outcome, Sighting, Step }
 import ./orders
+import ./places { Place }
 import ./reef { Reef }
 import ./refusal
 
@@ -22,11 +24,12 @@ pub data Player {
 
 pub type Game {
   pub readonly reef: Reef,
+  pub readonly nests: Nests,
   pub readonly now: Size = 0,
   pub readonly players: Table<Name, Player> = Table(),
 }
 
-pub fn Game.new(seed: Int) -> Game { Game { reef: Reef(seed) } }
+pub fn Game.new(seed: Int) -> Game { Game { reef: Reef(seed), nests: Nests(seed) } }
 
 fn Game.visit_tables(edit self, edit visitor: Visitor) { @players.visit(edit visitor) }
 
@@ -69,6 +72,32 @@ pub fn Game.tick(edit self) {
     edit player = @players.at_to_edit(name)
     outcome = player.octopus.tick(@reef, @now)
     player.report(outcome, groupers.watcher(player.octopus.pose.place, @now))
+  }
+
+  for place in copy @nests.rocks { @hunt(place) }
+  @nests.restock(@now, @players.size())
+}
+
+// Of those who have lain in wait on a rock, the best disguised gets its crabs. A tie goes to
+// whoever has waited longest, and then by name.
+fn Game.hunt(edit self, place: Place) {
+  hunters = @players.keys_where((_, player) => {
+    player.octopus.pose.place == place and player.octopus.still_ticks >= crabs.ambush_ticks
+  })
+
+  winner = hunters.min_by(
+    name => (@octopus(name).pose.glare(@reef), -@octopus(name).still_ticks, name[..])
+  ) else return
+
+  caught = @nests.raid(place)
+  for name in hunters {
+    edit player = @players.at_to_edit(name)
+    if name == winner {
+      player.octopus.carry(caught)
+      player.tell("You catch {news.crab_count(caught)}! Bring your catch home to the den.")
+    } else {
+      player.tell("{winner} beats you to the crabs.")
+    }
   }
 }
 

@@ -11,3 +11,53 @@ test "a player who stops reading is told that news was lost" {
   expect text.starts_with("* You fell behind") and text.ends_with("* bo drifts away.\n")
   expect not game.has_news("ann")
 }
+
+fn Game.run(edit self, ticks: Int) {
+  for _ in 0..ticks { @tick() }
+}
+
+fn game_with(players: [Name]) -> Game {
+  var game = Game(1)
+  for name in players { game.join(name) }
+  game
+}
+
+// Rock 23 has one crab, and this matches it perfectly.
+const dress_for_23 = "paint 1 all chalk; paint 2 b2:e4 coral; paint 3 d2:f3 moss|plum"
+
+// After three ticks of painting, this slips past the groupers and arrives at tick 13.
+const sneak_to_23 = "wait 6; go 23"
+
+test "a crab is caught after five ticks of waiting, and banked in the den" {
+  var game = game_with(["ann"])
+  _ = game.order("ann", "{dress_for_23}; {sneak_to_23}")
+  game.run(13 + 4)
+  expect game.octopus("ann").pose.place == 23 and game.octopus("ann").carried == 0
+
+  game.run(1)
+  expect game.octopus("ann").carried == 1 and game.nests.count_at(23) == 0
+  expect game.take_news("ann").contains("* You catch 1 crab!")
+
+  _ = game.order("ann", "go n w w w den")
+  game.run(6)
+  expect game.octopus("ann").carried == 0 and game.octopus("ann").banked == 1
+  expect game.take_news("ann").contains("* You bank 1 crab, and now have 1.")
+}
+
+test "being spotted costs the crabs that are carried" {
+  var game = game_with(["ann"])
+  _ = game.order("ann", "{dress_for_23}; {sneak_to_23}; wait 5; paint 5 all pink")
+  game.run(40)
+  expect game.take_news("ann").contains("You drop 1 crab, and jet back to the den.")
+  expect game.octopus("ann").carried == 0 and game.octopus("ann").banked == 0
+}
+
+test "of two who wait on a rock, only the better disguised gets the crab" {
+  (better, worse) = each(("ann", "bo"), ("bo", "ann"))
+  var game = game_with(["ann", "bo"])
+  _ = game.order(better, "{dress_for_23}; wait; wait 5; go 23")
+  _ = game.order(worse, "{dress_for_23}; paint 4 h6 moss; wait 5; go 23")
+  game.run(19)
+  expect game.octopus(better).carried == 1 and game.octopus(worse).carried == 0
+  expect game.take_news(worse).contains("* {better} beats you to the crabs.")
+}

@@ -23,7 +23,8 @@ test "players see each other come and go, and a name is free once its player has
     expect send("other", "b o").starts_with("! A name is")
     expect send("other", "bo").starts_with("Welcome, bo.")
     expect receive("ann") == "* bo slips into the den.\n"
-    expect send("ann", "who") == "ann\nbo\n"
+    expect send("ann", "who")
+      == "ann: 0 banked, 0 carried, at the den\nbo: 0 banked, 0 carried, at the den\n"
 
     close("other")
     expect receive("ann") == "* bo drifts away.\n"

@@ -32,6 +32,9 @@ pub type Octopus {
   pub readonly pose: Pose = Pose {},
   pub readonly plan: List<Step> = [],
   pub readonly alarm: Alarm = 0,
+  pub readonly still_ticks: Size = 0,  // since it last swam
+  pub readonly carried: Size = 0,      // the crabs that it would drop if it were spotted
+  pub readonly banked: Size = 0,       // the crabs that are safe in the den
 }
   claim @plan.size <= max_plan_size
 
@@ -75,7 +78,7 @@ pub data Sighting {
 }
 
 // What happened to an octopus in one tick. `step` is none if it had nothing planned.
-pub data Outcome { step: Step?, sighting: Sighting? }
+pub data Outcome { step: Step?, sighting: Sighting?, dropped: Size = 0, stored: Size = 0 }
 
 spec fn Octopus.will_swim(self) -> Bool { @plan.size > 0 and @plan[0] is :swim(_) }
 
@@ -100,17 +103,29 @@ pub fn Octopus.tick(edit self, reef: Reef, now: Size) -> Outcome {
   claim result.sighting == sighting_of(seen, (old self).will_swim(), old @alarm, reef, now)
   claim @pose.place == if result.sighting?.is_spotted == true { places.den } else { seen.place }
 
+  // Crabs are only lost by being spotted, and never once they're banked.
+  claim @carried + @banked + result.dropped == old @carried + old @banked and @banked >= old @banked
+  claim result.dropped == 0 or result.sighting?.is_spotted == true
+
   step: Step? = if @plan.is_empty() { none } else { @plan.remove(0) }
   @pose = @pose.after(step else :wait)
 
-  sighting = sighting_of(@pose, step is some(:swim(_)), @alarm, reef, now)
-  match sighting {
+  has_moved = step is some(:swim(_))
+  @still_ticks = if has_moved { 0 } else { @still_ticks + 1 }
+
+  var outcome = Outcome { step, sighting: sighting_of(@pose, has_moved, @alarm, reef, now) }
+  match outcome.sighting {
     none => @alarm = max(@alarm - calm_per_tick, 0)
-    some(it) if it.is_spotted => @flee()
+    some(it) if it.is_spotted => outcome.dropped = @flee()
     some(it) => @alarm += it.suspicion
   }
 
-  Outcome { step, sighting }
+  if @pose.place == places.den {
+    outcome.stored = replace(edit @carried, 0)
+    @banked += outcome.stored
+  }
+
+  outcome
 }
 
 fn sighting_of(pose: Pose, has_moved: Bool, alarm: Alarm, reef: Reef, now: Size) -> Sighting? {
@@ -134,8 +149,18 @@ fn sighting_of(pose: Pose, has_moved: Bool, alarm: Alarm, reef: Reef, now: Size)
   Sighting { watcher, pose, has_moved, suspicion, is_spotted: alarm + suspicion >= alarm_limit }
 }
 
-fn Octopus.flee(edit self) {
+// Returns how many crabs it dropped.
+fn Octopus.flee(edit self) -> Size {
   @pose.place = places.den
   @plan.clear()
   @alarm = 0
+  replace(edit @carried, 0)
+}
+
+// ## Crabs
+
+pub fn Octopus.carry(edit self, crabs: Size) {
+  claim identical(self, Octopus { ..old self, carried: @carried })
+
+  @carried += crabs
 }

@@ -10,8 +10,13 @@ import ./places { Place }
 import ./sight
 import ./skin { Skin }
 
+// Lists the players, richest first.
 pub fn who(game: Game) -> Text {
-  game.players.keys().sorted().map(name => "{name}\n").join("")
+  ranked = game.players.keys().sorted_by(name => (-game.octopus(name).banked, name[..]))
+  drawing.page(ranked.map(name => {
+    it = game.octopus(name)
+    "{name}: {it.banked} banked, {it.carried} carried, at {places.title(it.pose.place)}"
+  }))
 }
 
 // Each rock takes two lines: its number and main color, and then who is there.
@@ -29,7 +34,7 @@ pub fn map(game: Game, name: Name, ink: Ink) -> Text {
     lines.append([rocks, visitors])
   }
 
-  lines.push("@ you  & other octopuses  G grouper")
+  lines.push("@ you  & other octopuses  G grouper  c crab")
   lines.push(Grouper.all.map(grouper => heading(grouper, game.now)).join(", "))
   lines.push(
     "You're at {places.title(me.pose.place)}, with {edge_count(me.pose.glare(game.reef))} showing. Alarm {me.alarm}."
@@ -45,7 +50,7 @@ fn markers(game: Game, name: Name, place: Place) -> Text {
   }
 
   if Grouper.all.any(grouper => grouper.place(game.now) == place) { text.add("G") }
-  text
+  text + "c".repeat(game.nests.count_at(place))
 }
 
 fn heading(grouper: Grouper, now: Size) -> Text {
