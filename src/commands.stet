@@ -24,6 +24,7 @@ pub fn run(edit game: Game, edit session: Session, line: Str) -> Text {
       session.has_quit = true
       "Goodbye.\n"
     }
+    ["hint"] => views.hint(game, pose)
     ["why"] => views.why(game, session.name, session.ink)
     ["plan"] => views.plan(game, session.name)
     ["stop"] => {

@@ -54,7 +54,7 @@ pub fn Game.octopus(self, name: Name) -> read Octopus { @players.at(name).octopu
 
 // The steps that a line of orders would add to the player's plan.
 pub fn Game.steps_for(self, name: Name, line: Str) -> List<Step> {
-  orders.expand(line, @octopus(name).planned_pose())
+  orders.expand(line, @octopus(name).planned_pose(), @reef)
 }
 
 // Adds a line of orders to the player's plan, and returns the number of steps that it took.

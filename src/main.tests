@@ -104,7 +104,23 @@ test "a bare octopus is noticed, then spotted, and can ask why" with scenarios {
     expect send("ann", "map").contains("You're at the den")
 
     reply = send("ann", "why")
-    expect reply.starts_with("Mabel spotted you from") and reply.contains("On rock 33")
+    expect reply.starts_with("Mabel spotted you from") and reply.contains("Against rock 33")
     expect reply.contains("Your outline showed: |a1 /a1 /b1")
+  })
+}
+
+test "a hint can be typed back in, and a blend follows on from what's planned" with scenarios {
+  with_server(() => {
+    join("ann")
+    (order, rest) = send("ann", "hint").cut_text(" would take you from 40 edges to ")
+    promised = (rest else "").trim().trim_suffix(".")
+    expect send("ann", order) == "Planned 1 step.\n"
+    wait(10s)
+    expect send("ann", "look").contains("Against the den: {promised} edges.")
+
+    _ = send("ann", "go e; blend")
+    expect send("ann", "blend") == "Planned 0 steps.\n"
+    wait(60s)
+    expect send("ann", "hint").ends_with("You match rock 31 perfectly.\n")
   })
 }

@@ -1,7 +1,9 @@
 // Turns a line of orders, such as `paint 1 all moss; go e e; wait 3`, into a step for each tick.
+import ./helper
 import ./notation
 import ./octopus { Pose, Step }
 import ./places { Direction }
+import ./reef { Reef }
 import ./refusal
 
 // The steps so far, and the pose that they lead to.
@@ -13,7 +15,7 @@ fn Route.add(edit self, step: Step) {
   @pose = @pose.after(step)
 }
 
-pub fn expand(line: Str, start: Pose) -> List<Step> {
+pub fn expand(line: Str, start: Pose, reef: Reef) -> List<Step> {
   var route = Route { pose: start }
   for order in line.split(';') {
     words = order.words().list()
@@ -21,6 +23,7 @@ pub fn expand(line: Str, start: Pose) -> List<Step> {
       [] => {}
       ["go", _, ..] => for word in words[1..] { route.go(word) }
       ["paint", ..] => route.add(:paint(notation.parse_change(words[1..])))
+      ["blend"] => route.blend(reef)
       ["wait"] => route.add(:wait)
       ["wait", count] => route.wait(count)
       else => fail refusal.because("That isn't a command, or it has the wrong words. Try help.")
@@ -41,6 +44,11 @@ fn Route.go(edit self, word: Str) {
   }
 
   while @pose.place != goal { @add(:swim(places.next_toward(@pose.place, goal))) }
+}
+
+// The helper works on the rock that the route has reached, and the skin that it has by then.
+fn Route.blend(edit self, reef: Reef) {
+  for change in helper.blend(@pose.skin, reef.rock(@pose.place)) { @add(:paint(change)) }
 }
 
 fn Route.wait(edit self, word: Str) {

@@ -1,7 +1,9 @@
 import ./places { Place }
 import ./refusal { Refusal }
 
-fn steps_for(line: Str, start: Pose = Pose {}) -> List<Step> { expand(line, start) }
+const test_reef = Reef(1)
+
+fn steps_for(line: Str, start: Pose = Pose {}) -> List<Step> { expand(line, start, test_reef) }
 
 fn expanded(line: Str) -> Text { steps_for(line).map(step_text).join("; ") }
 
@@ -29,4 +31,15 @@ test "going to a rock takes a shortest way, one rock at a time" (from: Place, to
   }
 
   expect here == to and steps.size == places.distance(from, to)
+}
+
+test "a blend improves the match on the rock where it's carried out" (start: Pose, to: Place) {
+  var pose = start
+  for step in steps_for("go {to}; blend", start) {
+    if step is :paint(_) {
+      expect pose.after(step).glare(test_reef) < pose.glare(test_reef)
+    }
+
+    pose = pose.after(step)
+  }
 }

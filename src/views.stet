@@ -3,8 +3,10 @@ import ./comparison
 import ./drawing { Ink }
 import ./game { Game }
 import ./groupers { Grouper }
+import ./helper
 import ./names { Name }
 import ./news
+import ./octopus { Pose }
 import ./orders
 import ./places { Place }
 import ./sight
@@ -61,10 +63,20 @@ fn heading(grouper: Grouper, now: Size) -> Text {
 pub fn look(game: Game, worn: Skin, place: Place, ink: Ink) -> Text {
   rock = game.reef.rock(place)
   glare = sight.glare(worn.picture(), rock)
-  "On {places.title(place)}: {edge_count(glare)}.\n{comparison.draw(worn, rock, ink)}"
+  "Against {places.title(place)}: {edge_count(glare)}.\n{comparison.draw(worn, rock, ink)}"
 }
 
 fn edge_count(glare: Int) -> Text { glare.with_noun("edge", "edges") }
+
+pub fn hint(game: Game, pose: Pose) -> Text {
+  glare = pose.glare(game.reef)
+  if glare == 0 { return "You match {places.title(pose.place)} perfectly.\n" }
+  change = helper.suggest(pose.skin, game.reef.rock(pose.place))
+    else return "The helper can't improve on {edge_count(glare)}. Perhaps you can.\n"
+
+  after = pose.after(:paint(change)).glare(game.reef)
+  "{orders.step_text(:paint(change))} would take you from {edge_count(glare)} to {after}.\n"
+}
 
 pub fn plan(game: Game, name: Name) -> Text {
   steps = game.octopus(name).plan
