@@ -1,36 +1,75 @@
 // Carries out one line from a player, and words the reply.
 import ./drawing { Ink }
 import ./game { Game }
+import ./helper
 import ./names { Name }
-import ./places
+import ./notation
+import ./places { Place }
+import ./refusal { Refusal }
+import ./skin { Skin }
 import ./views
 
 // What a connection remembers between lines.
 pub data Session { name: Name, ink: Ink = :plain, has_quit: Bool = false }
 
 pub fn run(edit game: Game, edit session: Session, line: Str) -> Text {
-  pose = game.octopus(session.name).pose
-  match line.words().list() {
+  name = session.name
+  ink = session.ink
+  pose = game.octopus(name).pose
+  words = line.words().list()
+  match words {
     [] => ""
     ["who"] => views.who(game)
-    ["map"] => views.map(game, session.name, session.ink)
-    ["look"] => views.look(game, pose.skin, pose.place, session.ink)
-    ["look", place] => views.look(game, pose.skin, places.parse(place), session.ink)
+    ["map"] => views.map(game, name, ink)
+    ["look"] => views.look(game, pose.skin, pose.place, ink)
+    ["look", place] => views.look(game, pose.skin, places.parse(place), ink)
+    ["hint"] => views.hint(game, pose)
+    ["why"] => views.why(game, name, ink)
+
+    ["wardrobe"] => views.wardrobe(game, name)
+    ["show", label] => show(game, session, label, pose.place)
+    ["show", label, place] => show(game, session, label, places.parse(place))
+    ["save", label] => keep(edit game, name, label, _ => pose.skin)
+    ["design", label, _, ..] =>
+      keep(edit game, name, label, draft => notation.parse_skin(words[2..].join(" "), draft))
+    ["sketch", label, place] => sketch(edit game, session, label, places.parse(place))
+    ["forget", label] => {
+      game.forget_disguise(name, names.parse(label))
+      "Forgot {label}.\n"
+    }
+
     ["color", "on" | "off"] => {
-      session.ink = if line.ends_with("on") { :colored } else { :plain }
+      session.ink = if words[1] == "on" { :colored } else { :plain }
       drawing.legend(session.ink)
     }
     ["quit"] => {
       session.has_quit = true
-      "Goodbye.\n"
+      views.farewell(game, name)
     }
-    ["hint"] => views.hint(game, pose)
-    ["why"] => views.why(game, session.name, session.ink)
-    ["plan"] => views.plan(game, session.name)
+
+    ["plan"] => views.plan(game, name)
     ["stop"] => {
-      game.stop(session.name)
+      game.stop(name)
       "You keep still.\n"
     }
-    else => "Planned {game.order(session.name, line).with_noun("step", "steps")}.\n"
+    else => "Planned {game.order(name, line).with_noun("step", "steps")}.\n"
   }
+}
+
+fn show(game: Game, session: Session, label: Str, place: Place) -> Text {
+  views.look(game, game.wardrobe(session.name).get(names.parse(label)), place, session.ink)
+}
+
+// Replaces a disguise with what `rework` makes of it.
+fn keep(edit game: Game, name: Name, word: Str, rework: fn(Skin) -> Skin fails Refusal) -> Text {
+  label = names.parse(word)
+  disguise = rework(game.wardrobe(name).get_or_bare(label))
+  game.keep_disguise(name, label, disguise)
+  "Kept {label}, with {disguise.patch_count()} of {skin.max_patches} patches.\n"
+}
+
+fn sketch(edit game: Game, session: Session, label: Str, place: Place) -> Text {
+  rock = copy game.reef.rock(place)
+  kept = keep(edit game, session.name, label, draft => helper.blended(draft, rock))
+  kept + show(game, session, label, place)
 }

@@ -10,6 +10,8 @@ import ./orders
 import ./places { Place }
 import ./reef { Reef }
 import ./refusal
+import ./skin { Skin }
+import ./wardrobe { Wardrobe }
 
 const max_news_size = 16 << 10
 
@@ -17,6 +19,7 @@ pub shared port Shared = SharedState<Game>
 
 pub data Player {
   octopus: Octopus = Octopus(),
+  wardrobe: Wardrobe = Wardrobe(),
   watcher: Watcher? = none,
   last_sighting: Sighting? = none,
   news: Text = "",  // the lines that this player has yet to be sent
@@ -48,13 +51,25 @@ pub fn Game.leave(edit self, name: Name) {
   @tell_everyone("{name} drifts away.")
 }
 
+// ## Disguises
+
+pub fn Game.wardrobe(self, name: Name) -> read Wardrobe { @players.at(name).wardrobe }
+
+pub fn Game.keep_disguise(edit self, name: Name, label: Name, disguise: Skin) {
+  @players.at_to_edit(name).wardrobe.put(label, disguise)
+}
+
+pub fn Game.forget_disguise(edit self, name: Name, label: Name) {
+  @players.at_to_edit(name).wardrobe.forget(label)
+}
+
 // ## Plans and ticks
 
 pub fn Game.octopus(self, name: Name) -> read Octopus { @players.at(name).octopus }
 
 // The steps that a line of orders would add to the player's plan.
 pub fn Game.steps_for(self, name: Name, line: Str) -> List<Step> {
-  orders.expand(line, @octopus(name).planned_pose(), @reef)
+  orders.expand(line, @octopus(name).planned_pose(), @reef, @wardrobe(name))
 }
 
 // Adds a line of orders to the player's plan, and returns the number of steps that it took.

@@ -94,3 +94,17 @@ pub fn blend(worn: Skin, rock: Rock) -> List<Change> {
 
   changes
 }
+
+// The skin that a blend ends with.
+pub fn blended(worn: Skin, rock: Rock) -> Skin {
+  claim glare_of(result, rock) <= glare_of(worn, rock)
+
+  var current = worn
+  while suggest(current, rock) is some(change) {
+    invariant glare_of(current, rock) <= glare_of(worn, rock)
+
+    current = current.after(change)
+  }
+
+  current
+}

@@ -3,11 +3,6 @@ import ./notation
 import ./places { Place }
 import ./reef { Reef }
 
-fn blended(take worn: Skin, rock: Rock) -> Skin {
-  for change in blend(worn, rock) { worn = worn.after(change) }
-  worn
-}
-
 test "a rock of a few plain blocks is matched perfectly" {
   picture = notation.parse_skin("1 all sand, 2 b2:d4 moss, 3 f5:h6 plum").picture()
   rock: Rock = arrays.map(picture, color => some(color))

@@ -124,3 +124,26 @@ test "a hint can be typed back in, and a blend follows on from what's planned" w
     expect send("ann", "hint").ends_with("You match rock 31 perfectly.\n")
   })
 }
+
+test "disguises are designed, sketched, worn and pasted back in after a visit" with scenarios {
+  with_server(() => {
+    join("ann")
+    expect send("ann", "design mine 1 all chalk") == "Kept mine, with 1 of 5 patches.\n"
+    expect send("ann", "design mine 3 a1 moss, 6 a2 moss") == "! A skin has only slots 1 to 5.\n"
+    _ = send("ann", "design mine 2 e5:b2 coral|slate")
+    expect send("ann", "show mine 31").starts_with("Against rock 31: 0 edges.")
+    expect send("ann", "sketch auto 23").contains("Against rock 23: 0 edges.")
+    expect send("ann", "wear mine") == "Planned 2 steps.\n"
+    wait(20s)
+    _ = send("ann", "save worn\nforget mine\nforget auto")
+
+    line = "design worn 1 all chalk, 2 b2:e5 coral|slate, 3 none, 4 none, 5 none"
+    expect send("ann", "quit")
+      == "Paste these in next time:\n{line}\nYou leave with 0 crabs. Goodbye.\n"
+    close("ann")
+    join("ann")
+    expect send("ann", "wardrobe") == "Your wardrobe is empty.\n"
+    _ = send("ann", line)
+    expect send("ann", "wardrobe") == "{line}\n"
+  })
+}

@@ -1,10 +1,13 @@
 // Turns a line of orders, such as `paint 1 all moss; go e e; wait 3`, into a step for each tick.
 import ./helper
+import ./names
 import ./notation
 import ./octopus { Pose, Step }
 import ./places { Direction }
 import ./reef { Reef }
 import ./refusal
+import ./skin { Change, Skin, Slot }
+import ./wardrobe { Wardrobe }
 
 // The steps so far, and the pose that they lead to.
 type Route { pose: Pose, steps: List<Step> = [] }
@@ -15,7 +18,7 @@ fn Route.add(edit self, step: Step) {
   @pose = @pose.after(step)
 }
 
-pub fn expand(line: Str, start: Pose, reef: Reef) -> List<Step> {
+pub fn expand(line: Str, start: Pose, reef: Reef, disguises: Wardrobe) -> List<Step> {
   var route = Route { pose: start }
   for order in line.split(';') {
     words = order.words().list()
@@ -23,6 +26,12 @@ pub fn expand(line: Str, start: Pose, reef: Reef) -> List<Step> {
       [] => {}
       ["go", _, ..] => for word in words[1..] { route.go(word) }
       ["paint", ..] => route.add(:paint(notation.parse_change(words[1..])))
+      ["wear", name] =>
+        route.wear(disguises.get(names.parse(name)), List.filled_by(skin.max_patches, slot => slot))
+      ["wear", name, ..] => route.wear(
+        disguises.get(names.parse(name)),
+        words[2..].map(word => notation.parse_slot(word)),
+      )
       ["blend"] => route.blend(reef)
       ["wait"] => route.add(:wait)
       ["wait", count] => route.wait(count)
@@ -44,6 +53,14 @@ fn Route.go(edit self, word: Str) {
   }
 
   while @pose.place != goal { @add(:swim(places.next_toward(@pose.place, goal))) }
+}
+
+// Copies these slots from a disguise, in this order. One that's already right takes no tick.
+fn Route.wear(edit self, disguise: Skin, slots: [Slot]) {
+  for slot in slots {
+    patch = disguise.slots[slot]
+    if @pose.skin.slots[slot] != patch { @add(:paint(Change { slot, patch })) }
+  }
 }
 
 // The helper works on the rock that the route has reached, and the skin that it has by then.

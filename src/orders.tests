@@ -3,7 +3,11 @@ import ./refusal { Refusal }
 
 const test_reef = Reef(1)
 
-fn steps_for(line: Str, start: Pose = Pose {}) -> List<Step> { expand(line, start, test_reef) }
+fn steps_for(line: Str, start: Pose = Pose {}) -> List<Step> {
+  var disguises = Wardrobe()
+  disguises.put("mossy", notation.parse_skin("1 all moss, 3 a1 plum"))
+  expand(line, start, test_reef, disguises)
+}
 
 fn expanded(line: Str) -> Text { steps_for(line).map(step_text).join("; ") }
 
@@ -42,4 +46,20 @@ test "a blend improves the match on the rock where it's carried out" (start: Pos
 
     pose = pose.after(step)
   }
+}
+
+// A disguise can be put on in stages, and only what differs is painted.
+expect expanded("paint 2 h6 sand; wear mossy 3; go e; wear mossy")
+  == "paint 2 h6 sand; paint 3 a1 plum; go 31; paint 1 all moss; paint 2 none"
+
+expect expanded(each("wear plain", "wear mossy 6")) fails Refusal { .. }
+
+test "wearing a disguise ends in that disguise, whatever was worn before" (
+  start: Pose,
+  wanted: Skin,
+) {
+  var disguises = Wardrobe(), pose = start
+  disguises.put("it", wanted)
+  for step in expand("wear it", start, test_reef, disguises) { pose = pose.after(step) }
+  expect pose.skin == wanted
 }

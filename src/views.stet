@@ -98,3 +98,14 @@ pub fn why(game: Game, name: Name, ink: Ink) -> Text {
     comparison.list_edges(pose.skin, game.reef.rock(pose.place)),
   ].join("")
 }
+
+pub fn wardrobe(game: Game, name: Name) -> Text {
+  listing = game.wardrobe(name).listing()
+  if listing.is_empty() { "Your wardrobe is empty.\n" } else { listing }
+}
+
+pub fn farewell(game: Game, name: Name) -> Text {
+  listing = game.wardrobe(name).listing()
+  keepsake = if listing.is_empty() { "" } else { "Paste these in next time:\n{listing}" }
+  "{keepsake}You leave with {news.crab_count(game.octopus(name).banked)}. Goodbye.\n"
+}
