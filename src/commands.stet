@@ -6,11 +6,12 @@ import ./names { Name }
 import ./notation
 import ./places { Place }
 import ./refusal { Refusal }
+import ./rehearsal
 import ./skin { Skin }
 import ./views
 
 // What a connection remembers between lines.
-pub data Session { name: Name, ink: Ink = :plain, has_quit: Bool = false }
+pub data Session { name: Name, ink: Ink = :plain, rehearsed: Text? = none, has_quit: Bool = false }
 
 pub fn run(edit game: Game, edit session: Session, line: Str) -> Text {
   name = session.name
@@ -52,8 +53,23 @@ pub fn run(edit game: Game, edit session: Session, line: Str) -> Text {
       game.stop(name)
       "You keep still.\n"
     }
-    else => "Planned {game.order(name, line).with_noun("step", "steps")}.\n"
+    ["try", _, ..] => rehearse(game, edit session, words[1..].join(" "))
+    ["do"] =>
+      order(edit game, name, session.rehearsed else fail refusal.because("Try some orders first."))
+    else => order(edit game, name, line)
   }
+}
+
+fn order(edit game: Game, name: Name, line: Str) -> Text {
+  "Planned {game.order(name, line).with_noun("step", "steps")}.\n"
+}
+
+// The session keeps the orders and not their steps, since the octopus may have moved by `do`.
+fn rehearse(game: Game, edit session: Session, line: Str) -> Text {
+  steps = game.steps_for(session.name, line)
+  session.rehearsed = line
+  start = game.octopus(session.name).planned_pose()
+  "{rehearsal.rehearse(start, steps, game.reef)}Type do to plan these orders.\n"
 }
 
 fn show(game: Game, session: Session, label: Str, place: Place) -> Text {

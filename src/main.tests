@@ -147,3 +147,21 @@ test "disguises are designed, sketched, worn and pasted back in after a visit" w
     expect send("ann", "wardrobe") == "{line}\n"
   })
 }
+
+test "a rehearsal shows the risk at each tick, and plans nothing until it's confirmed"
+    with scenarios {
+  with_server(() => {
+    join("ann")
+    expect send("ann", "do") == "! Try some orders first.\n"
+    expect send("ann", "try paint 1 all chalk; go e; paint 2 b2:e5 coral|slate") == """
+      tick  step                       rock  edges  alarm from 2, 1 or 0 rocks away
+         1  paint 1 all chalk            30     12  safe in the den
+         2  go 31                        31     28  +26  +34  +42
+         3  paint 2 b2:e5 coral|slate    31      0  unnoticed
+      Type do to plan these orders.
+
+      """
+    expect send("ann", "plan") == "You have nothing planned.\n"
+    expect send("ann", "do") == "Planned 3 steps.\n"
+  })
+}
