@@ -39,6 +39,19 @@ pub fn run(edit game: Game, edit session: Session, line: Str) -> Text {
       "Forgot {label}.\n"
     }
 
+    ["market"] => views.market(game, pose.place)
+    ["market", place] => views.market(game, places.parse(place))
+    ["sell", label, price] =>
+      "Listed as number {game.sell(name, names.parse(label), parse_count(price))}.\n"
+    ["unsell", number] => {
+      game.unsell(name, parse_count(number))
+      "Taken off the market.\n"
+    }
+    ["buy", number, label] => {
+      game.buy(name, parse_count(number), names.parse(label))
+      "Bought, and kept as {label}.\n"
+    }
+
     ["color", "on" | "off"] => {
       session.ink = if words[1] == "on" { :colored } else { :plain }
       drawing.legend(session.ink)
@@ -58,6 +71,11 @@ pub fn run(edit game: Game, edit session: Session, line: Str) -> Text {
       order(edit game, name, session.rehearsed else fail refusal.because("Try some orders first."))
     else => order(edit game, name, line)
   }
+}
+
+fn parse_count(word: Str) -> Size {
+  if word.to_int() is some(number) and Size.of(number) is some(count) { return count }
+  fail refusal.because("That needs a whole number, from 0 to {Size.largest()}.")
 }
 
 fn order(edit game: Game, name: Name, line: Str) -> Text {

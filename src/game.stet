@@ -14,6 +14,7 @@ import ./skin { Skin }
 import ./wardrobe { Wardrobe }
 
 const max_news_size = 16 << 10
+const max_listings_each = 5
 
 pub shared port Shared = SharedState<Game>
 
@@ -25,16 +26,25 @@ pub data Player {
   news: Text = "",  // the lines that this player has yet to be sent
 }
 
+// A copy of a disguise as it was when it was listed. Its number is never used again, so a seller
+// can't change the goods or the price under a buyer.
+pub data Listing { seller: Name, label: Name, disguise: Skin, price: Size }
+
 pub type Game {
   pub readonly reef: Reef,
   pub readonly nests: Nests,
   pub readonly now: Size = 0,
   pub readonly players: Table<Name, Player> = Table(),
+  pub readonly listings: Table<Int, Listing> = Table(),
+  listing_count: Size = 0,
 }
 
 pub fn Game.new(seed: Int) -> Game { Game { reef: Reef(seed), nests: Nests(seed) } }
 
-fn Game.visit_tables(edit self, edit visitor: Visitor) { @players.visit(edit visitor) }
+fn Game.visit_tables(edit self, edit visitor: Visitor) {
+  @players.visit(edit visitor)
+  @listings.visit(edit visitor)
+}
 
 pub fn share(take game: Game) -> SharedState<Game> { shared_state.new(game, Game.visit_tables) }
 
@@ -48,6 +58,7 @@ pub fn Game.join(edit self, name: Name) {
 
 pub fn Game.leave(edit self, name: Name) {
   @players.remove(name)
+  @listings.retain((_, listing) => listing.seller != name)
   @tell_everyone("{name} drifts away.")
 }
 
@@ -61,6 +72,61 @@ pub fn Game.keep_disguise(edit self, name: Name, label: Name, disguise: Skin) {
 
 pub fn Game.forget_disguise(edit self, name: Name, label: Name) {
   @players.at_to_edit(name).wardrobe.forget(label)
+}
+
+// ## The market
+
+// Returns the listing's number.
+pub fn Game.sell(edit self, seller: Name, label: Name, price: Size) -> Int {
+  disguise = @wardrobe(seller).get(label)
+  if @listings.count((_, listing) => listing.seller == seller) >= max_listings_each {
+    fail refusal.because("You can list {max_listings_each} disguises at a time. Unsell one first.")
+  }
+
+  @listing_count += 1
+  @listings.put(@listing_count, Listing { seller, label, disguise, price })
+  @tell_everyone("{seller} lists {label} for {news.crab_count(price)}, as number {@listing_count}.")
+  @listing_count
+}
+
+fn Game.listing(self, number: Int) -> Listing {
+  @listings.get(number) else fail refusal.because("Nothing is for sale under that number.")
+}
+
+pub fn Game.unsell(edit self, seller: Name, number: Int) {
+  if @listing(number).seller != seller { fail refusal.because("That isn't yours.") }
+  @listings.remove(number)
+}
+
+// The buyer gets a copy, called `label`, and the listing stays up.
+pub fn Game.buy(edit self, buyer: Name, number: Int, label: Name) {
+  // **Fair trades.** The buyer gets what was listed, and the seller gets what the buyer pays.
+  claim if succeeds {
+    (old @listings).get(number) is some(bought)
+      and @wardrobe(buyer).disguises.get(label) == bought.disguise
+      and @octopus(buyer).banked == (old self).octopus(buyer).banked - bought.price
+      and @octopus(bought.seller).banked == (old self).octopus(bought.seller).banked + bought.price
+  }
+
+  // Nobody loses a disguise by buying another.
+  claim if succeeds {
+    every kept, disguise in (old self).wardrobe(buyer).disguises {
+      @wardrobe(buyer).disguises.get(kept) == disguise
+    }
+  }
+
+  listing = @listing(number)
+  if listing.seller == buyer { fail refusal.because("That's your own listing.") }
+  var customer = copy @players.at(buyer), seller = copy @players.at(listing.seller)
+  if customer.wardrobe.disguises.has(label) {
+    fail refusal.because("You already have a disguise called {label}.")
+  }
+
+  octopus.pay(edit customer.octopus, edit seller.octopus, listing.price)
+  customer.wardrobe.put(label, listing.disguise)
+  seller.tell("{buyer} buys {listing.label} from you for {news.crab_count(listing.price)}.")
+  @players.put(buyer, customer)
+  @players.put(listing.seller, seller)
 }
 
 // ## Plans and ticks

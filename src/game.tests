@@ -1,3 +1,6 @@
+import ./notation
+import ./refusal { Refusal }
+
 test "a player who stops reading is told that news was lost" {
   var game = Game(1)
   game.join("ann")
@@ -60,4 +63,51 @@ test "of two who wait on a rock, only the better disguised gets the crab" {
   game.run(19)
   expect game.octopus(better).carried == 1 and game.octopus(worse).carried == 0
   expect game.take_news(worse).contains("* {better} beats you to the crabs.")
+}
+
+const mossy: Skin = notation.parse_skin("1 all moss")
+
+// Ann has listed her disguise for two crabs, as number 1, and Bo has three crabs.
+fn market_day() -> Game {
+  var game = game_with(["ann", "bo"])
+  game.players.at_to_edit("bo").octopus.carry(3)
+  game.tick()
+  game.keep_disguise("ann", "mossy", mossy)
+  expect game.sell("ann", "mossy", 2) == 1
+  game
+}
+
+test "a buyer gets the disguise as it was listed, for as long as the crabs last" {
+  var game = market_day()
+  game.keep_disguise("ann", "mossy", Skin {})
+  game.buy("bo", 1, "mine")
+  expect game.wardrobe("bo").get("mine") == mossy
+  expect game.octopus("ann").banked == 2 and game.octopus("bo").banked == 1
+  expect game.buy("bo", 1, "again") fails Refusal { reason: "You haven't banked enough crabs." }
+}
+
+test "a seller can't swap a dearer listing in under the same number" {
+  var game = market_day()
+  game.unsell("ann", 1)
+  expect game.sell("ann", "mossy", 3) == 2
+  expect game.buy("bo", 1, "mine") fails Refusal { .. }
+}
+
+test "a buyer whose wardrobe is full pays nothing" {
+  var game = market_day()
+  for i in 0..50 { game.keep_disguise("bo", "d{i}", Skin {}) }
+  expect game.buy("bo", 1, "mine") fails Refusal { .. }
+  expect game.octopus("ann").banked == 0 and game.octopus("bo").banked == 3
+}
+
+test "listings are limited, belong to their seller, and leave with them" {
+  var game = market_day()
+  expect game.unsell("bo", 1) fails Refusal { reason: "That isn't yours." }
+  expect game.buy("ann", 1, "mine") fails Refusal { reason: "That's your own listing." }
+  for _ in 0..4 { _ = game.sell("ann", "mossy", 0) }
+  expect game.sell("ann", "mossy", 0) fails Refusal { .. }
+
+  game.leave("ann")
+  game.join("ann")
+  expect game.listings.is_empty()
 }

@@ -165,3 +165,33 @@ test "a rehearsal shows the risk at each tick, and plans nothing until it's conf
     expect send("ann", "do") == "Planned 3 steps.\n"
   })
 }
+
+// Catches the crab on rock 23, and brings it home.
+fn earn_a_crab(name: Str) {
+  _ = send(name, "sketch it 23\nwear it; wait 4; go 23; wait 5; go n w w w den")
+  wait(300s)
+  expect receive(name).contains("You bank 1 crab")
+}
+
+test "a purchase that races with its withdrawal happens wholly or not at all" with scenarios {
+  with_server(() => {
+    join("bo")
+    earn_a_crab("bo")
+    join("ann")
+    _ = send("ann", "design chalky 1 all chalk\nsell chalky 1")
+    expect send("bo", "market 31")
+      .ends_with("1: chalky from ann for 1 crab, 28 edges against rock 31\n")
+
+    (bought, _) = simulate(
+      only: [],
+      () => tasks.all(() => send("bo", "buy 1 mine\nbuy 1 again"), () => send("ann", "unsell 1")),
+    )
+
+    sales = bought.count("Bought")
+    expect sales <= 1
+    expect send("bo", "wardrobe").count("1 all chalk, 2 none") == sales
+    standings = send("bo", "who")
+    expect standings.contains("ann: {sales} banked")
+      and standings.contains("bo: {1 - sales} banked")
+  })
+}

@@ -164,3 +164,18 @@ pub fn Octopus.carry(edit self, crabs: Size) {
 
   @carried += crabs
 }
+
+// Only banked crabs can be spent.
+pub fn pay(edit payer: Octopus, edit payee: Octopus, price: Size) {
+  claim succeeds == (price <= old payer.banked)
+  claim if succeeds {
+    identical(payer, Octopus { ..old payer, banked: payer.banked })
+      and identical(payee, Octopus { ..old payee, banked: payee.banked })
+      and payer.banked == old payer.banked - price
+      and payee.banked == old payee.banked + price
+  }
+
+  if price > payer.banked { fail refusal.because("You haven't banked enough crabs.") }
+  payer.banked -= price
+  payee.banked += price
+}

@@ -109,3 +109,16 @@ pub fn farewell(game: Game, name: Name) -> Text {
   keepsake = if listing.is_empty() { "" } else { "Paste these in next time:\n{listing}" }
   "{keepsake}You leave with {news.crab_count(game.octopus(name).banked)}. Goodbye.\n"
 }
+
+// Rates each listing on a rock, best first, without giving away its patches.
+pub fn market(game: Game, place: Place) -> Text {
+  if game.listings.is_empty() { return "Nothing is for sale.\n" }
+  rated = game.listings.keys().map(number => {
+    (Pose { place, skin: game.listings.at(number).disguise }.glare(game.reef), number)
+  })
+
+  drawing.page(rated.sorted().map(((glare, number)) => {
+    it = game.listings.at(number)
+    "{number}: {it.label} from {it.seller} for {news.crab_count(it.price)}, {edge_count(glare)} against {places.title(place)}"
+  }))
+}
