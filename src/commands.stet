@@ -1,6 +1,7 @@
 // Carries out one line from a player, and words the reply.
 import ./drawing { Ink }
 import ./game { Game }
+import ./help
 import ./helper
 import ./names { Name }
 import ./notation
@@ -20,6 +21,8 @@ pub fn run(edit game: Game, edit session: Session, line: Str) -> Text {
   words = line.words().list()
   match words {
     [] => ""
+    ["help", ..] => help.commands()
+    ["rules"] => help.rules()
     ["who"] => views.who(game)
     ["map"] => views.map(game, name, ink)
     ["look"] => views.look(game, pose.skin, pose.place, ink)

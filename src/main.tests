@@ -195,3 +195,13 @@ test "a purchase that races with its withdrawal happens wholly or not at all" wi
       and standings.contains("bo: {1 - sales} banked")
   })
 }
+
+test "everything that the welcome suggests works" with scenarios {
+  with_server(() => {
+    (_, suggestions) = send("ann", "ann").cut_text("To get started:  ")
+    for line in (suggestions else panic("no suggestions")).trim().split_text("    ") {
+      reply = send("ann", line)
+      expect not reply.is_empty() and not reply.starts_with("!")
+    }
+  })
+}

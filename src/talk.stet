@@ -5,6 +5,7 @@ import tasks
 import server/listener
 import ./commands { Session }
 import ./game { Shared }
+import ./help
 import ./names { Name }
 
 const max_players = 200
@@ -42,7 +43,7 @@ fn leave(name: Name) {
 pub fn handle_connection(edit connection: listener.Connection) {
   connection.send("A Few Patches of Skin\n")
   seat = take_seat(edit connection)
-  connection.send("Welcome, {seat.name}.\n")
+  connection.send(help.welcome(seat.name))
   connection.idle_timeout = 1h
 
   var session = Session { name: seat.name }
