@@ -1,3 +1,4 @@
+import ./helper
 import ./notation
 import ./refusal { Refusal }
 
@@ -28,13 +29,13 @@ fn game_with(players: [Name]) -> Game {
 // Rock 23 has one crab, and this matches it perfectly.
 const dress_for_23 = "paint 1 all chalk; paint 2 b2:e4 coral; paint 3 d2:f3 moss|plum"
 
-// After three ticks of painting, this slips past the groupers and arrives at tick 13.
-const sneak_to_23 = "wait 6; go 23"
+// After three ticks of painting, this slips past the groupers and arrives at tick 24.
+const sneak_to_23 = "wait 17; go 23"
 
 test "a crab is caught after five ticks of waiting, and banked in the den" {
   var game = game_with(["ann"])
   _ = game.order("ann", "{dress_for_23}; {sneak_to_23}")
-  game.run(13 + 4)
+  game.run(24 + 4)
   expect game.octopus("ann").pose.place == 23 and game.octopus("ann").carried == 0
 
   game.run(1)
@@ -50,7 +51,7 @@ test "a crab is caught after five ticks of waiting, and banked in the den" {
 test "being spotted costs the crabs that are carried" {
   var game = game_with(["ann"])
   _ = game.order("ann", "{dress_for_23}; {sneak_to_23}; wait 5; paint 5 all pink")
-  game.run(40)
+  game.run(50)
   expect game.take_news("ann").contains("You drop 1 crab, and jet back to the den.")
   expect game.octopus("ann").carried == 0 and game.octopus("ann").banked == 0
 }
@@ -58,9 +59,9 @@ test "being spotted costs the crabs that are carried" {
 test "of two who wait on a rock, only the better disguised gets the crab" {
   (better, worse) = each(("ann", "bo"), ("bo", "ann"))
   var game = game_with(["ann", "bo"])
-  _ = game.order(better, "{dress_for_23}; wait; wait 5; go 23")
-  _ = game.order(worse, "{dress_for_23}; paint 4 h6 moss; wait 5; go 23")
-  game.run(19)
+  _ = game.order(better, "{dress_for_23}; wait 17; go 23")
+  _ = game.order(worse, "{dress_for_23}; paint 4 h6 moss; wait 16; go 23")
+  game.run(30)
   expect game.octopus(better).carried == 1 and game.octopus(worse).carried == 0
   expect game.take_news(worse).contains("* {better} beats you to the crabs.")
 }
@@ -110,4 +111,46 @@ test "listings are limited, belong to their seller, and leave with them" {
   game.leave("ann")
   game.join("ann")
   expect game.listings.is_empty()
+}
+
+// ## Balance
+
+// Goes to a rock, waits there as if for a crab, and comes home. Returns false if it was spotted. A
+// careful octopus moves only when the next rock will be unwatched for a while, and then changes
+// into the helper's sketch of it. The other kind stays bare and never waits.
+fn survives_trip(start: Size, goal: Place, is_careful: Bool) -> Bool {
+  var game = game_with(["ann"]), target = goal
+  game.run(start)
+  for _ in 0..1000 {
+    me = copy game.octopus("ann")
+    if game.players.at("ann").last_sighting?.is_spotted == true { return false }
+    if me.pose.place == goal and me.still_ticks >= 5 { target = places.den }
+    if me.pose.place == places.den and target == places.den { return true }
+
+    next = places.next_toward(me.pose.place, target)
+    if me.plan.is_empty() and next != me.pose.place {
+      if not is_careful {
+        _ = game.order("ann", "go {next}")
+      } else if me.alarm <= 10
+          and [1, 2, 3].all(soon => groupers.watcher(next, game.now + soon) is none) {
+        game.keep_disguise("ann", "next", helper.blended(Skin {}, game.reef.rock(next)))
+        _ = game.order("ann", "go {next}; wear next")
+      }
+    }
+
+    game.tick()
+  }
+
+  panic("the groupers never left a gap")
+}
+
+test "the middle of the reef can be reached with disguises and patience, and seldom without" {
+  var careful = 0, careless = 0
+  for trip in 0..20 {
+    goal = 15 + trip % 5 * 10
+    if survives_trip(7 * trip, goal, is_careful: true) { careful += 1 }
+    if survives_trip(7 * trip, goal, is_careful: false) { careless += 1 }
+  }
+
+  expect careful >= 18 and careless <= 2
 }

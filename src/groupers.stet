@@ -1,7 +1,7 @@
 // The groupers: where they patrol, and how much it takes to catch their eye.
 import ./places { Place }
 
-const ticks_per_rock = 2
+const ticks_per_rock = 4
 
 pub const sight_range = 2
 pub type Distance = Int where 0 <= it <= sight_range
@@ -12,9 +12,8 @@ pub const movement_glare = 20
 // Each goes clockwise around a rectangle of rocks forever, so players can learn their rounds.
 pub table Grouper | title: Str | north_west: Place | south_east: Place {
   mabel           | "Mabel"    | 12                | 54
-  bruno           | "Bruno"    | 15                | 38
-  olga            | "Olga"     | 34                | 58
-  dov             | "Dov"      | 17                | 59
+  bruno           | "Bruno"    | 15                | 56
+  olga            | "Olga"     | 28                | 59
 }
 
 pub fn Grouper.place(self, now: Size) -> Place {

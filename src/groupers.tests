@@ -1,4 +1,4 @@
-expect List.filled_by(13, at => Grouper.mabel.place(2 * at))
+expect List.filled_by(13, at => Grouper.mabel.place(4 * at))
   == [12, 13, 14, 24, 34, 44, 54, 53, 52, 42, 32, 22, 12]
 
 test "a grouper never jumps" (grouper: Grouper, now: u32) {

@@ -168,8 +168,8 @@ test "a rehearsal shows the risk at each tick, and plans nothing until it's conf
 
 // Catches the crab on rock 23, and brings it home.
 fn earn_a_crab(name: Str) {
-  _ = send(name, "sketch it 23\nwear it; wait 4; go 23; wait 5; go n w w w den")
-  wait(300s)
+  _ = send(name, "sketch it 23\nwear it; wait 15; go 23; wait 5; go n w w w den")
+  wait(400s)
   expect receive(name).contains("You bank 1 crab")
 }
 

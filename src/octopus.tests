@@ -9,7 +9,7 @@ fn on_31(worn: Skin, alarm: Alarm = 0) -> Octopus {
 }
 
 // At this tick Mabel is over rock 32.
-const mabel_is_next_door = 20
+const mabel_is_next_door = 40
 
 test "a motionless perfect match outlasts every patrol, even from the brink" {
   var me = on_31(perfect, alarm: 99)
