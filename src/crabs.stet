@@ -9,6 +9,7 @@ const first_column = 2
 const base_nests = 6
 const max_nests = 30
 const restock_every = 10  // ticks
+const move_every = 50
 
 pub type Nests { rng: Rng, pub readonly rocks: List<Place> = [] }
 
@@ -39,9 +40,11 @@ pub fn Nests.raid(edit self, place: Place) -> Size {
   count
 }
 
-// A busier reef has more nests.
+// A busier reef has more nests. The oldest moves now and then, or in time only those that are
+// hardest to reach would be left.
 pub fn Nests.restock(edit self, now: Size, player_count: Size) {
   if now % restock_every != 0 { return }
+  if now % move_every == 0 and not @rocks.is_empty() { _ = @rocks.remove(0) }
   while @rocks.size < min(base_nests + player_count, max_nests) {
     place = @rng.between(places.first, places.first + places.count - 1)
     if places.column(place) >= first_column { @rocks.push_unique(place) }
@@ -57,4 +60,14 @@ test "raided nests come back, away from the den" (seed: Int, player_count: u8) {
   nests.restock(10, player_count)
   expect Set.of(nests.rocks).size == min(6 + Int(player_count), 30)
   expect nests.rocks.all(place => places.distance(place, places.den) >= 2)
+}
+
+test "the oldest nest moves every 50 ticks, and the others stay" (seed: Int) {
+  var nests = Nests(seed)
+  first = copy nests.rocks
+  for now in 1..50 { nests.restock(now, 0) }
+  expect nests.rocks == first
+
+  nests.restock(50, 0)
+  expect nests.rocks.size == 6 and nests.rocks[..5] == first[1..]
 }
