@@ -107,6 +107,6 @@ fn keep(edit game: Game, name: Name, word: Str, rework: fn(Skin) -> Skin fails R
 
 fn sketch(edit game: Game, session: Session, label: Str, place: Place) -> Text {
   rock = copy game.reef.rock(place)
-  kept = keep(edit game, session.name, label, draft => helper.blended(draft, rock))
+  kept = keep(edit game, session.name, label, draft => helper.sketch(draft, rock))
   kept + show(game, session, label, place)
 }

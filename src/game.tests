@@ -133,7 +133,7 @@ fn survives_trip(start: Size, goal: Place, is_careful: Bool) -> Bool {
         _ = game.order("ann", "go {next}")
       } else if me.alarm <= 10
           and [1, 2, 3].all(soon => groupers.watcher(next, game.now + soon) is none) {
-        game.keep_disguise("ann", "next", helper.blended(Skin {}, game.reef.rock(next)))
+        game.keep_disguise("ann", "next", helper.sketch(Skin {}, game.reef.rock(next)))
         _ = game.order("ann", "go {next}; wear next")
       }
     }

@@ -58,6 +58,7 @@ pub fn rules() -> Text {
     At {octopus.alarm_limit} you're spotted: you drop the crabs that you carry, and flee to the den.
     Stay on a crab's rock for {crabs.ambush_ticks} ticks to catch it. You can paint while you wait.
     The helper doesn't know about stripes, so you can do better than it does.
+    A blend can get stuck on the last rock's patches. To go far, sketch each rock, and wear that.
 
     """
 }

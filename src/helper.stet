@@ -96,7 +96,7 @@ pub fn blend(worn: Skin, rock: Rock) -> List<Change> {
 }
 
 // The skin that a blend ends with.
-pub fn blended(worn: Skin, rock: Rock) -> Skin {
+fn blended(worn: Skin, rock: Rock) -> Skin {
   claim glare_of(result, rock) <= glare_of(worn, rock)
 
   var current = worn
@@ -107,4 +107,14 @@ pub fn blended(worn: Skin, rock: Rock) -> Skin {
   }
 
   current
+}
+
+// Fits a disguise to a rock. A blend can get stuck on patches that suit another rock, so this also
+// tries starting over.
+pub fn sketch(draft: Skin, rock: Rock) -> Skin {
+  claim glare_of(result, rock) <= glare_of(draft, rock)
+
+  reworked = blended(draft, rock)
+  fresh = blended(Skin {}, rock)
+  if glare_of(fresh, rock) < glare_of(reworked, rock) { fresh } else { reworked }
 }

@@ -30,3 +30,13 @@ test "the helper takes away at least half of the edges on every rock, but not al
 
   expect imperfect > 25
 }
+
+test "a sketch starts over where a blend is stuck, but keeps handiwork that it can't beat" {
+  reef = Reef(1)
+  from_50 = sketch(Skin {}, reef.rock(50))
+  expect glare_of(blended(from_50, reef.rock(51)), reef.rock(51)) > 20
+  expect glare_of(sketch(from_50, reef.rock(51)), reef.rock(51)) == 0
+
+  striped = notation.parse_skin("1 all chalk, 2 b2:e5 coral|slate")
+  expect sketch(striped, reef.rock(31)) == striped
+}
