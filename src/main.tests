@@ -44,18 +44,38 @@ test "a mistyped command doesn't end the game" with scenarios {
   with_server(() => {
     join("ann")
     expect send("ann", "dance").starts_with("! That isn't a command")
+    expect send("ann", "wait; ".repeat(200)) == "! That line is too long.\n"
     expect send("ann", "who").contains("ann")
+  })
+}
+
+const keepsake = """
+  Paste these in next time:
+  design mine 1 all moss, 2 none, 3 none, 4 none, 5 none
+  You leave with 0 crabs. Goodbye.
+
+  """
+
+test "a player who is silent for an hour is sent away with their wardrobe" with scenarios {
+  with_server(() => {
+    join("ann")
+    _ = send("ann", "design mine 1 all moss")
+    wait(59m)
+    expect receive("ann") == ""
+    wait(2m)
+    expect receive("ann") == "{keepsake}! You were silent for too long.\n"
   })
 }
 
 test "a shutdown says goodbye, and doesn't wait for an idle player" with scenarios {
   with_server(() => {
     join("ann")
+    _ = send("ann", "design mine 1 all moss")
     since = checkpoint()
     send_sigterm()
     expect since.exit_codes() == [0]
     expect checkpoint().at - since.at < 1000
-    expect receive("ann") == "! The reef is closing.\n"
+    expect receive("ann") == "{keepsake}! The reef is closing.\n"
   })
 }
 

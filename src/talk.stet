@@ -7,9 +7,11 @@ import ./commands { Session }
 import ./game { Shared }
 import ./help
 import ./names { Name }
+import ./views
 
 const max_players = 200
 const max_line_size = 512
+const too_long = "! That line is too long.\n"
 const news_added = tasks.Notify.new()
 
 pub const options: listener.Options = listener.Options {
@@ -46,17 +48,38 @@ pub fn handle_connection(edit connection: listener.Connection) {
   connection.send(help.welcome(seat.name))
   connection.idle_timeout = 1h
 
+  play(edit connection, seat) catch reason {
+    // Nothing is saved, so a player who is sent away gets their wardrobe to take along.
+    if reason is :idle | :draining {
+      connection.send(shared_state.read(Shared, game => views.farewell(game, seat.name)))
+      connection.flush()
+      connection.mark_idle()
+    }
+
+    fail reason
+  }
+}
+
+fn play(edit connection: listener.Connection, seat: Seat) {
   var session = Session { name: seat.name }
   while not session.has_quit {
     connection.send(shared_state.change(Shared, (game, _) => game.take_news(seat.name)))
     connection.mark_idle()
-    line = connection.read_line_or(
-      max_line_size,
-      news_added,
-      () => shared_state.read(Shared, game => game.has_news(seat.name)),
-    ) else continue
-
+    line = next_line(edit connection, seat.name) else continue
     connection.send(answer(edit session, tidy(line)))
+  }
+}
+
+// Returns none if there's news to send first, or if the line was refused.
+fn next_line(edit connection: listener.Connection, name: Name) -> List<u8>? {
+  connection.read_line_or(
+    max_line_size,
+    news_added,
+    () => shared_state.read(Shared, game => game.has_news(name)),
+  ) catch :too_long {
+    connection.skip_line()
+    connection.send(too_long)
+    none
   }
 }
 
@@ -104,7 +127,7 @@ pub fn send_goodbye(socket: net.Conn, reason: listener.EndReason) {
     :full => _ = Net.write(socket, "! The reef is full. Try again later.\n")
     :draining => _ = Net.write(socket, "! The reef is closing.\n")
     :idle => _ = Net.write(socket, "! You were silent for too long.\n")
-    :too_long => _ = Net.write(socket, "! That line is too long.\n")
+    :too_long => _ = Net.write(socket, too_long)
     :stopped(_) | :closed | :aborted => {}
   }
 }
