@@ -14,6 +14,7 @@ import ./skin { Skin }
 import ./wardrobe { Wardrobe }
 
 const max_news_size = 16 << 10
+const max_announcements = 5  // in one tick
 const max_listings_each = 5
 
 pub shared port Shared = SharedState<Game>
@@ -37,6 +38,7 @@ pub type Game {
   pub readonly players: Table<Name, Player> = Table(),
   pub readonly listings: Table<Int, Listing> = Table(),
   listing_count: Size = 0,
+  announcements: Size = 0,
 }
 
 pub fn Game.new(seed: Int) -> Game { Game { reef: Reef(seed), nests: Nests(seed) } }
@@ -124,7 +126,12 @@ pub fn Game.buy(edit self, buyer: Name, number: Int, label: Name) {
 
   octopus.pay(edit customer.octopus, edit seller.octopus, listing.price)
   customer.wardrobe.put(label, listing.disguise)
-  seller.tell("{buyer} buys {listing.label} from you for {news.crab_count(listing.price)}.")
+
+  // A free copy could be taken over and over, so the seller isn't told of those.
+  if listing.price > 0 {
+    seller.tell("{buyer} buys {listing.label} from you for {news.crab_count(listing.price)}.")
+  }
+
   @players.put(buyer, customer)
   @players.put(listing.seller, seller)
 }
@@ -149,6 +156,7 @@ pub fn Game.stop(edit self, name: Name) { @players.at_to_edit(name).octopus.stop
 
 pub fn Game.tick(edit self) {
   @now += 1
+  @announcements = 0
   for name in @players.keys() {
     edit player = @players.at_to_edit(name)
     outcome = player.octopus.tick(@reef, @now)
@@ -196,7 +204,11 @@ fn Player.tell(edit self, line: Str) {
   @news.add("* {line}\n")
 }
 
+// Only a few get through in a tick, so that nobody can bury a grouper's warning by rejoining or
+// relisting in a loop.
 fn Game.tell_everyone(edit self, line: Str) {
+  if @announcements >= max_announcements { return }
+  @announcements += 1
   for name in @players.keys() { @players.at_to_edit(name).tell(line) }
 }
 

@@ -6,6 +6,7 @@ test "a player who stops reading is told that news was lost" {
   var game = Game(1)
   game.join("ann")
   for _ in 0..1000 {
+    game.tick()
     game.join("bo")
     game.leave("bo")
   }
@@ -111,6 +112,20 @@ test "listings are limited, belong to their seller, and leave with them" {
   game.leave("ann")
   game.join("ann")
   expect game.listings.is_empty()
+}
+
+test "one player can't flood another with news" {
+  var game = market_day()
+  _ = game.sell("ann", "mossy", 0)
+  _ = game.take_news("ann")
+  game.tick()
+  for _ in 0..100 {
+    game.buy("bo", 2, "free")
+    game.leave("bo")
+    game.join("bo")
+  }
+
+  expect game.take_news("ann").lines().size == 5
 }
 
 // ## Balance
