@@ -110,6 +110,13 @@ pub fn Game.buy(edit self, buyer: Name, number: Int, label: Name) {
       and @octopus(bought.seller).banked == (old self).octopus(bought.seller).banked + bought.price
   }
 
+  // Nobody else is affected.
+  claim every other: Name {
+    other == buyer
+      or (old @listings).get(number)?.seller == other
+      or identical(@players.get(other), (old @players).get(other))
+  }
+
   // Nobody loses a disguise by buying another.
   claim if succeeds {
     every kept, disguise in (old self).wardrobe(buyer).disguises {

@@ -1,0 +1,82 @@
+// Plays whole games of generated commands, through the same function as a client's lines.
+import ./skin { Change }
+
+type Who = ann | bo
+type Label = a | b
+type Small = Int where 0 <= it <= 3
+
+type Move =
+  | ticks(Small)
+  | rejoin(Who)
+  | typed(Who, Text)
+  | words(Who, List<u8>)
+  | paint(Who, Change)
+  | visit(Who, Place)
+  | sketch(Who, Label, Place)
+  | wear(Who, Label)
+  | sell(Who, Label, Small)
+  | buy(Who, Small, Label)
+
+const vocabulary: List<Text> = """
+  go paint wait wear blend try do stop plan look map hint why who design sketch save show forget
+  wardrobe market sell unsell buy color on ; , 0 1 5 6 31 59 den n e a all a1:h6 moss none -1
+  """.words()
+  .map(word => copy word)
+
+fn play(edit game: Game, edit sessions: [Session], who: Who, line: Str) {
+  _ = run(edit game, edit sessions[Int(who)], line) catch _ { "refused" }
+}
+
+fn tick_and_check(edit game: Game) {
+  before = Who.all.map(who => copy game.octopus(who.name))
+  game.tick()
+  for at, who in Who.all {
+    was = before[at]
+    now = game.octopus(who.name)
+    expect [0, 1, 2, 3, 4].count(slot => now.pose.skin.slots[slot] != was.pose.skin.slots[slot])
+      <= 1
+
+    is_still = was.plan.first() is not some(:swim(_))
+    rock = game.reef.rock(was.pose.place)
+    picture = now.pose.skin.picture()
+    is_perfect =
+      List.filled_by(48, cell => rock[cell] is none or rock[cell] == picture[cell]).all(it => it)
+    if is_still and is_perfect {
+      expect now.pose.place == was.pose.place and now.alarm <= was.alarm
+    }
+  }
+}
+
+test "whatever players type, the rules hold and nothing panics" (moves: List<Move>) {
+  var game = Game(1), sessions = Who.all.map(who => Session { name: who.name })
+  for who in Who.all { game.join(who.name) }
+  for move in moves {
+    (who, line) = match move {
+      :ticks(count) => {
+        for _ in 0..5 * count { tick_and_check(edit game) }
+        continue
+      }
+      :rejoin(who) => {
+        game.leave(who.name)
+        game.join(who.name)
+        continue
+      }
+      :typed(who, text) => (who, copy text)
+      :words(who, picks) => (who, picks.map(pick => vocabulary[pick % vocabulary.size]).join(" "))
+      :paint(who, change) => (who, "paint {notation.change_text(change)}")
+      :visit(who, place) => (who, "go {place}; blend")
+      :sketch(who, label, place) => (who, "sketch {label.name} {place}")
+      :wear(who, label) => (who, "wear {label.name}")
+      :sell(who, label, price) => (who, "sell {label.name} {price}")
+      :buy(who, number, label) => (who, "buy {number} {label.name}")
+    }
+
+    play(edit game, edit sessions, who, line)
+  }
+
+  for who in Who.all {
+    for view in ["map", "why", "market", "who"] {
+      _ = run(edit game, edit sessions[Int(who)], view)
+    }
+  }
+}
