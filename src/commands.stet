@@ -27,7 +27,7 @@ pub fn run(edit game: Game, edit session: Session, line: Str) -> Text {
     ["map"] => views.map(game, name, ink)
     ["look"] => views.look(game, pose.skin, pose.place, ink)
     ["look", place] => views.look(game, pose.skin, places.parse(place), ink)
-    ["hint"] => views.hint(game, pose)
+    ["hint"] => views.hint(game, name)
     ["why"] => views.why(game, name, ink)
 
     ["wardrobe"] => views.wardrobe(game, name)

@@ -140,6 +140,7 @@ test "a hint can be typed back in, and a blend follows on from what's planned" w
 
     _ = send("ann", "go e; blend")
     expect send("ann", "blend") == "Planned 0 steps.\n"
+    expect send("ann", "hint") == "After your plan: You match rock 31 perfectly.\n"
     wait(60s)
     expect send("ann", "hint").ends_with("You match rock 31 perfectly.\n")
   })

@@ -68,7 +68,13 @@ pub fn look(game: Game, worn: Skin, place: Place, ink: Ink) -> Text {
 
 fn edge_count(glare: Int) -> Text { glare.with_noun("edge", "edges") }
 
-pub fn hint(game: Game, pose: Pose) -> Text {
+// A new order comes after the plan, so that's the moment that a hint has to suit.
+pub fn hint(game: Game, name: Name) -> Text {
+  me = game.octopus(name)
+  "{if me.plan.is_empty() { "" } else { "After your plan: " }}{advice(game, me.planned_pose())}"
+}
+
+fn advice(game: Game, pose: Pose) -> Text {
   glare = pose.glare(game.reef)
   if glare == 0 { return "You match {places.title(pose.place)} perfectly.\n" }
   change = helper.suggest(pose.skin, game.reef.rock(pose.place))
