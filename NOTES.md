@@ -12,3 +12,17 @@
 4. At most one rectangle of my skin changes in a tick.
 5. The helper never suggests a change that makes my match worse.
 6. In a trade I get the disguise that was listed, at the price that was listed, and no crab is made or lost.
+
+## Other rules
+The in-game `rules` and `help` (src/help.stet) give the numbers for sight, alarm and crabs, and the commands.
+- Only the nearest grouper counts. Groupers move one rock every four ticks on fixed rounds, and never give chase.
+- Being spotted also drops your plan and clears your alarm. Your skin stays as it was.
+- New orders go after those already planned, and `hint`, `blend` and `try` start from there. A line that's refused plans nothing.
+- A nest has one crab in columns 2 and 3, two in 4 to 6, and three in 7 to 9. Every 10 ticks the reef is restocked to six nests and one for each player, up to 30. Every 50 the oldest moves.
+- If several octopuses have waited long enough on a nest, the one with the fewest edges showing gets it. Ties go to the longest wait, and then by name.
+- Crabs are banked on reaching the den, and only banked crabs can be spent. They're gone when their player leaves, and so are that player's listings.
+- A listing is a copy, which any number of players can buy. Buyers see how well it matches, but not its patches. A price of 0 makes it a gift, and the seller isn't told who takes it.
+- `save`, `design` and `sketch` change a disguise of the same name. `buy` refuses to.
+- Input is read as lower case. A name is 1 to 16 letters, digits or dashes, and is anyone's once its player has left.
+- The limits are 200 players, 512 bytes in a line, 60 steps in a plan, and 50 disguises and 5 listings each. At most five arrivals, departures and listings are announced in a tick.
+- A client has a minute to give a name. A player who is silent for an hour is sent away. Then, and at a shutdown, they're sent their wardrobe, but a dropped connection loses it.
