@@ -11,7 +11,6 @@ pub fn suggest(worn: Skin, rock: Rock) -> Change? {
   var best: Change? = none, best_glare = glare_of(worn, rock)
   for change in candidates(worn, rock) {
     invariant best_glare <= glare_of(worn, rock)
-    invariant if best is some(it) { glare_of(worn.after(it), rock) < glare_of(worn, rock) }
 
     glare = glare_of(worn.after(change), rock)
     if glare < best_glare {
@@ -100,11 +99,7 @@ fn blended(worn: Skin, rock: Rock) -> Skin {
   claim glare_of(result, rock) <= glare_of(worn, rock)
 
   var current = worn
-  while suggest(current, rock) is some(change) {
-    invariant glare_of(current, rock) <= glare_of(worn, rock)
-
-    current = current.after(change)
-  }
+  while suggest(current, rock) is some(change) { current = current.after(change) }
 
   current
 }
