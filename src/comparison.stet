@@ -1,5 +1,4 @@
 // Draws a skin beside a rock, with the edges that a fish would see between them.
-import arrays
 import ./drawing { Ink }
 import ./notation
 import ./sight { Edge, Flaw, Rock }
@@ -10,7 +9,7 @@ const gap = "    "
 // The rock and the skin are on the left, the edges in the middle and the stack on the right.
 pub fn draw(worn: Skin, rock: Rock, ink: Ink) -> Text {
   picture = worn.picture()
-  left = drawing.grid(rock, ink) + drawing.grid(arrays.map(picture, color => some(color)), ink)
+  left = drawing.grid(rock, ink) + drawing.grid(sight.uncovered(picture), ink)
   middle = diagram(picture, rock, ink)
   right = stack(worn)
 

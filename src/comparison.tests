@@ -1,6 +1,11 @@
 // Pink cells are under weed.
 fn rock_of(worn: Skin) -> Rock {
-  arrays.map(worn.picture(), color => if color is :pink { none } else { color })
+  var rock = sight.uncovered(worn.picture())
+  for edit cell in rock {
+    if cell == :pink { cell = none }
+  }
+
+  rock
 }
 
 fn sample_rock() -> Rock {

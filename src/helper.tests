@@ -1,11 +1,10 @@
-import arrays
 import ./notation
 import ./places { Place }
 import ./reef { Reef }
 
 test "a rock of a few plain blocks is matched perfectly" {
   picture = notation.parse_skin("1 all sand, 2 b2:d4 moss, 3 f5:h6 plum").picture()
-  rock: Rock = arrays.map(picture, color => some(color))
+  rock: Rock = sight.uncovered(picture)
   expect glare_of(blended(Skin {}, rock), rock) == 0
 }
 

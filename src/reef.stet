@@ -3,7 +3,6 @@
 // A rock has a grain of four rectangles, most of which it shares with a neighbor, so a good
 // disguise can be carried from one to the next in a few changes. On top of that it has specks, more
 // of them toward the east, until there's more detail than a skin can hold.
-import arrays
 import random { Rng }
 import ./places { Place }
 import ./sight { Rock }
@@ -37,10 +36,13 @@ pub fn Reef.new(seed: Int) -> Reef {
     grains.push(grain)
   }
 
-  Reef {
-    rocks: arrays.filled_by(at => weather(grains[at], at % places.columns / 2, edit rng)),
-    grounds: arrays.filled_by(at => grains[at].ground),
+  var reef = Reef { rocks: [[none; skin.cell_count]; places.count], grounds: [:sand; places.count] }
+  for at, grain in grains {
+    reef.rocks[at] = weather(grain, at % places.columns / 2, edit rng)
+    reef.grounds[at] = grain.ground
   }
+
+  reef
 }
 
 fn first_grain(edit rng: Rng) -> Grain {
@@ -86,7 +88,7 @@ fn weather(grain: Grain, speck_count: Int, edit rng: Rng) -> Rock {
     picture[cell] = color_other_than(picture[cell], edit rng)
   }
 
-  var rock: Rock = arrays.map(picture, color => some(color))
+  var rock: Rock = sight.uncovered(picture)
   if rng.chance(0.4) {
     x = rng.below(skin.width)
     for y in rng.between(1, 3)..skin.height { rock[y * skin.width + x] = none }

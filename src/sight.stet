@@ -1,11 +1,17 @@
 // What a fish makes of a skin that lies on a rock. It doesn't compare colors cell by cell, but
 // looks for edges that are out of place.
-import arrays
 import ./skin { Color, Picture, X, Y }
 
 // The color of each cell, a row at a time. A cell is none where weed hides it, along with whatever
 // skin is on it.
 pub type Rock = [Color?; skin.cell_count]
+
+// A rock that looks like the picture, with no weed on it.
+pub fn uncovered(picture: Picture) -> Rock {
+  var rock: Rock = [none; skin.cell_count]
+  for cell, color in picture { rock[cell] = color }
+  rock
+}
 
 // The side of a cell. Those just past the last column and row complete the skin's outline.
 pub data Edge { x: Int, y: Int, side: Side } where 0 <= x <= skin.width and 0 <= y <= skin.height
@@ -21,7 +27,7 @@ data Glimpse { skin: Color, rock: Color }
 
 const edge_count = 2 * (skin.width + 1) * (skin.height + 1)
 
-const all_edges: [Edge; edge_count] = arrays.filled_by(i => Edge {
+const all_edges: List<Edge> = List.filled_by(edge_count, i => Edge {
   x: i / 2 % (skin.width + 1),
   y: i / 2 / (skin.width + 1),
   side: if i % 2 == 0 { :left } else { :top },

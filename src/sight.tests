@@ -4,7 +4,12 @@ fn picture_of(text: Str) -> Picture { notation.parse_skin(text).picture() }
 
 // Pink cells are under weed.
 fn rock_of(text: Str) -> Rock {
-  arrays.map(picture_of(text), color => if color is :pink { none } else { color })
+  var rock = uncovered(picture_of(text))
+  for edit cell in rock {
+    if cell == :pink { cell = none }
+  }
+
+  rock
 }
 
 fn flaws(skin_text: Str, rock_text: Str) -> List<Flaw> {

@@ -1,5 +1,4 @@
 // An octopus's skin: a small grid of cells, painted by a short stack of rectangles.
-import arrays
 
 pub const width = 8
 pub const height = 6
@@ -54,7 +53,9 @@ pub fn Skin.color_at(self, x: X, y: Y) -> Color {
 }
 
 pub fn Skin.picture(self) -> Picture {
-  arrays.filled_by(cell => @color_at(cell % width, cell / width))
+  var cells: Picture = [:pink; cell_count]
+  for cell in 0..cell_count { cells[cell] = @color_at(cell % width, cell / width) }
+  cells
 }
 
 pub fn Skin.patch_count(self) -> Size {
