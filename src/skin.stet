@@ -45,6 +45,8 @@ fn Patch.color_at(self, x: X, y: Y) -> Color {
 }
 
 pub fn Skin.color_at(self, x: X, y: Y) -> Color {
+  claim @shows(x, y, result)
+
   for slot in reverse 0..max_patches {
     if @slots[slot] is some(patch) and patch.area.has(x, y) { return patch.color_at(x, y) }
   }
@@ -53,9 +55,36 @@ pub fn Skin.color_at(self, x: X, y: Y) -> Color {
 }
 
 pub fn Skin.picture(self) -> Picture {
+  // **Only the five slots.** Every cell of the picture that a grouper judges is what they paint.
+  claim every cell in 0..cell_count { @shows(cell % width, cell / width, result[cell]) }
+
   var cells: Picture = [:pink; cell_count]
   for cell in 0..cell_count { cells[cell] = @color_at(cell % width, cell / width) }
   cells
+}
+
+// A cell has the color of the highest patch that covers it, and is pink if none does.
+spec fn Skin.shows(self, x: Int, y: Int, color: Color) -> Bool {
+  (color == :pink or any slot in 0..5 { covers(@slots[slot], x, y) }) and every slot in 0..5 {
+    if @slots[slot] is some(patch)
+        and covers(patch, x, y)
+        and every above in slot + 1..5 { not covers(@slots[above], x, y) } {
+      color == fill_color(patch.fill, x - patch.area.left, y - patch.area.top)
+    }
+  }
+}
+
+spec fn covers(slot: Patch?, x: Int, y: Int) -> Bool {
+  slot is some(it) and it.area.left <= x <= it.area.right and it.area.top <= y <= it.area.bottom
+}
+
+// The color that's this far from a patch's top left corner.
+spec fn fill_color(fill: Fill, across: Int, down: Int) -> Color {
+  match fill {
+    :solid(color) => color
+    :rows(even, odd) => if down % 2 == 1 { odd } else { even }
+    :columns(even, odd) => if across % 2 == 1 { odd } else { even }
+  }
 }
 
 pub fn Skin.patch_count(self) -> Size {
