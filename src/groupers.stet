@@ -33,12 +33,30 @@ pub data Watcher { grouper: Grouper, distance: Distance }
 
 // The nearest grouper that can see a rock. It's the only one whose opinion counts.
 pub fn watcher(place: Place, now: Size) -> Watcher? {
-  claim if place == places.den { result is none }
-  claim if result is some(it) { it.distance == places.distance(it.grouper.place(now), place) }
+  // **Who watches.** A rock is watched exactly when it isn't the den and a grouper is within two
+  // rocks of it, and no grouper is nearer than the one that watches.
+  claim (result is not none)
+    == (place != places.den and any each: Grouper { places.distance(each.place(now), place) <= 2 })
+  claim if result is some(it) {
+    it.distance == places.distance(it.grouper.place(now), place)
+      and every each: Grouper { it.distance <= places.distance(each.place(now), place) }
+  }
 
   if place == places.den { return none }
   grouper = try Grouper.all.min_by(each => places.distance(each.place(now), place))
   Watcher { grouper, distance: try Distance.of(places.distance(grouper.place(now), place)) }
+}
+
+// **No blind spots.** Every rock but the den is watched within the first 48 ticks, which is the
+// longest round. The build works this out.
+claim has_no_blind_spots
+
+const has_no_blind_spots: Bool = List
+  .filled_by(places.count, at => places.first + at)
+  .all(place => place == places.den or is_ever_watched(place))
+
+fn is_ever_watched(place: Place) -> Bool {
+  List.filled_by(48, now => watcher(place, now)).any(it => it is not none)
 }
 
 // How many edges a grouper overlooks.

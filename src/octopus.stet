@@ -137,7 +137,8 @@ fn sighting_of(pose: Pose, has_moved: Bool, alarm: Alarm, reef: Reef, now: Size)
     == (groupers.watcher(pose.place, now) is some(near)
       and shown > groupers.tolerance(near.distance))
   claim if result is some(it) {
-    it.pose == pose
+    it.watcher == groupers.watcher(pose.place, now)
+      and it.pose == pose
       and it.has_moved == has_moved
       and it.suspicion == shown - groupers.tolerance(it.watcher.distance)
       and it.is_spotted == (alarm + it.suspicion >= alarm_limit)

@@ -31,6 +31,15 @@ pub fn distance(a: Place, b: Place) -> Size {
   (row(a) - row(b)).abs() + (column(a) - column(b)).abs()
 }
 
+// That's the length of a shortest way: no swim gains more than a rock, and some swim gains one.
+pub proof fn distance_counts_swims(from: Place, to: Place, way: Direction) {
+  claim (distance(from, to) == 0) == (from == to)
+  claim if neighbor(from, way) is some(next) { distance(next, to) >= distance(from, to) - 1 }
+  claim from == to or any best: Direction {
+    neighbor(from, best) is some(next) and distance(next, to) == distance(from, to) - 1
+  }
+}
+
 // Goes east or west first, and then north or south.
 pub fn next_toward(place: Place, goal: Place) -> Place {
   eastward = (column(goal) - column(place)).sign()
