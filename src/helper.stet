@@ -6,7 +6,7 @@ import ./skin { Area, Change, Color, Patch, Skin, Slot }
 // Returns a change that leaves fewer edges standing out, if the search finds one.
 pub fn suggest(worn: Skin, rock: Rock) -> Change? {
   // **Never worse.** In fact a suggestion is always strictly better.
-  claim if result is some(change) { glare_of(worn.after(change), rock) < glare_of(worn, rock) }
+  claim if result is some(change) { is_better(worn.after(change), worn, rock) }
 
   var best: Change? = none, best_glare = glare_of(worn, rock)
   for change in candidates(worn, rock) {
@@ -20,6 +20,11 @@ pub fn suggest(worn: Skin, rock: Rock) -> Change? {
   }
 
   best
+}
+
+// The claims go by what a grouper counts, whatever the search goes by.
+pub spec fn is_better(worn: Skin, than: Skin, rock: Rock) -> Bool {
+  sight.glare(worn.picture(), rock) < sight.glare(than.picture(), rock)
 }
 
 fn glare_of(worn: Skin, rock: Rock) -> Size { sight.glare(worn.picture(), rock) }
@@ -85,8 +90,27 @@ fn best_area(cells: Gains) -> Area? {
 
 // Follows suggestions until there are no more.
 pub fn blend(worn: Skin, rock: Rock) -> List<Change> {
+  // **Never worse.** Each change improves on the skin that those before it leave.
+  claim every at in 0..result.size {
+    is_better(worn.after_all(result[..at + 1]), worn.after_all(result[..at]), rock)
+  }
+
+  claim not is_better(worn, worn.after_all(result), rock)
+
+  // It goes on until the helper has no more to suggest, which always comes.
+  claim suggest(worn.after_all(result), rock) is none
+  claim terminates
+
   var changes = List<Change>(), current = worn
   while suggest(current, rock) is some(change) {
+    invariant current == worn.after_all(changes)
+    invariant not is_better(worn, current, rock)
+    invariant every at in 0..changes.size {
+      is_better(worn.after_all(changes[..at + 1]), worn.after_all(changes[..at]), rock)
+    }
+
+    decreases glare_of(current, rock)
+
     changes.push(change)
     current = current.after(change)
   }
@@ -96,10 +120,15 @@ pub fn blend(worn: Skin, rock: Rock) -> List<Change> {
 
 // The skin that a blend ends with.
 fn blended(worn: Skin, rock: Rock) -> Skin {
-  claim glare_of(result, rock) <= glare_of(worn, rock)
+  claim not is_better(worn, result, rock)
 
+  changes = blend(worn, rock)
   var current = worn
-  while suggest(current, rock) is some(change) { current = current.after(change) }
+  for at, change in changes {
+    invariant current == worn.after_all(changes[..at])
+
+    current = current.after(change)
+  }
 
   current
 }
@@ -107,7 +136,7 @@ fn blended(worn: Skin, rock: Rock) -> Skin {
 // Fits a disguise to a rock. A blend can get stuck on patches that suit another rock, so this also
 // tries starting over.
 pub fn sketch(draft: Skin, rock: Rock) -> Skin {
-  claim glare_of(result, rock) <= glare_of(draft, rock)
+  claim not is_better(draft, result, rock)
 
   reworked = blended(draft, rock)
   fresh = blended(Skin {}, rock)

@@ -102,3 +102,8 @@ pub fn Skin.after(self, change: Change) -> Skin {
   changed.slots[change.slot] = change.patch
   changed
 }
+
+pub spec fn Skin.after_all(self, changes: [Change]) -> Skin {
+  last = changes.last() else return self
+  @after_all(changes[..changes.size - 1]).after(last)
+}
