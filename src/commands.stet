@@ -106,6 +106,16 @@ fn keep(edit game: Game, name: Name, word: Str, rework: fn(Skin) -> Skin fails R
 }
 
 fn sketch(edit game: Game, session: Session, label: Str, place: Place) -> Text {
+  // The disguise that's kept matches that rock no worse than the one that it replaces.
+  claim if succeeds and names.parse(label) returns name {
+    game.wardrobe(session.name).disguises.get(name) is some(disguise)
+      and not helper.is_better(
+        (old game).wardrobe(session.name).get_or_bare(name),
+        disguise,
+        game.reef.rock(place),
+      )
+  }
+
   rock = copy game.reef.rock(place)
   kept = keep(edit game, session.name, label, draft => helper.sketch(draft, rock))
   kept + show(game, session, label, place)

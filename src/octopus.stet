@@ -26,6 +26,16 @@ pub fn Pose.after(self, step: Step) -> Pose {
   }
 }
 
+pub spec fn Pose.after_all(self, steps: [Step]) -> Pose {
+  last = steps.last() else return self
+  @after_all(steps[..steps.size - 1]).after(last)
+}
+
+// Taking some steps and then some more is the same as taking them all.
+pub proof fn steps_join(start: Pose, first: [Step], rest: [Step]) {
+  claim start.after_all(first + rest) == start.after_all(first).after_all(rest)
+}
+
 pub fn Pose.glare(self, reef: Reef) -> Size { sight.glare(@skin.picture(), reef.rock(@place)) }
 
 pub type Octopus {
@@ -44,6 +54,8 @@ pub fn Octopus.new() -> Octopus { Octopus {} }
 
 // Where and how the octopus will be once its plan is done, which is where new orders start from.
 pub fn Octopus.planned_pose(self) -> Pose {
+  claim result == @pose.after_all(@plan)
+
   var pose = @pose
   for step in @plan { pose = pose.after(step) }
   pose
@@ -54,14 +66,16 @@ pub fn plan_too_long() -> Refusal {
 }
 
 pub fn Octopus.extend_plan(edit self, steps: [Step]) {
-  claim @pose == old @pose
+  claim succeeds == ((old @plan).size + steps.size <= 60)
+  claim @plan == if succeeds { old @plan + steps } else { old @plan }
+  claim identical(self, Octopus { ..old self, plan: @plan })
 
   if @plan.size + steps.size > max_plan_size { fail plan_too_long() }
   @plan.extend(steps)
 }
 
 pub fn Octopus.stop(edit self) {
-  claim @pose == old @pose
+  claim identical(self, Octopus { ..old self, plan: [] })
 
   @plan.clear()
 }
@@ -102,6 +116,15 @@ pub fn Octopus.tick(edit self, reef: Reef, now: Size) -> Outcome {
   spec seen = if (old @plan).size > 0 { (old @pose).after((old @plan)[0]) } else { old @pose }
   claim result.sighting == sighting_of(seen, (old self).will_swim(), old @alarm, reef, now)
   claim @pose.place == if result.sighting?.is_spotted == true { places.den } else { seen.place }
+
+  claim @pose.skin == seen.skin
+
+  // The rest of the plan is left as it was, unless the octopus is spotted.
+  claim if result.sighting?.is_spotted == true {
+    @plan.is_empty()
+  } else {
+    @plan == (old @plan)[min((old @plan).size, 1)..]
+  }
 
   // Crabs are only lost by being spotted, and never once they're banked.
   claim @carried + @banked + result.dropped == old @carried + old @banked and @banked >= old @banked

@@ -10,16 +10,26 @@ import ./skin { Change, Skin, Slot }
 import ./wardrobe { Wardrobe }
 
 // The steps so far, and the pose that they lead to.
-type Route { pose: Pose, steps: List<Step> = [] }
+type Route { start: ProofOnly<Pose>, pose: Pose, steps: List<Step> = [] }
+  claim @pose == @start.after_all(@steps)
+  claim every method { @start == old @start and (old @steps).is_prefix_of(@steps) }
 
 fn Route.add(edit self, step: Step) {
+  claim if succeeds {
+    @steps == old @steps + [step] and @pose == (old @pose).after(step)
+  }
+
   if @steps.size >= octopus.max_plan_size { fail octopus.plan_too_long() }
   @steps.push(step)
   @pose = @pose.after(step)
 }
 
 pub fn expand(line: Str, start: Pose, reef: Reef, disguises: Wardrobe) -> List<Step> {
-  var route = Route { pose: start }
+  // The helper is asked about the pose that the steps so far lead to.
+  claim before Route.blend(route, on) { route.start == start and on == reef }
+  claim never uses helper.suggest except [Route.blend]
+
+  var route = Route { start: proof_only(start), pose: start }
   for order in line.split(';') {
     words = order.words().list()
     match words {
@@ -65,7 +75,29 @@ fn Route.wear(edit self, disguise: Skin, slots: [Slot]) {
 
 // The helper works on the rock that the route has reached, and the skin that it has by then.
 fn Route.blend(edit self, reef: Reef) {
-  for change in helper.blend(@pose.skin, reef.rock(@pose.place)) { @add(:paint(change)) }
+  // **Never worse.** Each step that it adds improves the match where and when it will be taken.
+  claim if succeeds {
+    every at in (old @steps).size..@steps.size {
+      is_improvement(@start.after_all(@steps[..at]), @steps[at], reef)
+    }
+  }
+
+  claim if succeeds { helper.suggest(@pose.skin, reef.rock(@pose.place)) is none }
+
+  changes = helper.blend(@pose.skin, reef.rock(@pose.place))
+  for done, change in changes {
+    invariant @pose == Pose { ..old @pose, skin: (old @pose).skin.after_all(changes[..done]) }
+    invariant every at in (old @steps).size..@steps.size {
+      is_improvement(@start.after_all(@steps[..at]), @steps[at], reef)
+    }
+
+    @add(:paint(change))
+  }
+}
+
+spec fn is_improvement(pose: Pose, step: Step, reef: Reef) -> Bool {
+  step is :paint(change)
+    and helper.is_better(pose.skin.after(change), pose.skin, reef.rock(pose.place))
 }
 
 fn Route.wait(edit self, word: Str) {

@@ -70,6 +70,11 @@ fn edge_count(glare: Int) -> Text { glare.with_noun("edge", "edges") }
 
 // A new order comes after the plan, so that's the moment that a hint has to suit.
 pub fn hint(game: Game, name: Name) -> Text {
+  spec planned = game.octopus(name).pose.after_all(game.octopus(name).plan)
+  claim before helper.suggest(worn, rock) {
+    worn == planned.skin and rock == game.reef.rock(planned.place)
+  }
+
   me = game.octopus(name)
   "{if me.plan.is_empty() { "" } else { "After your plan: " }}{advice(game, me.planned_pose())}"
 }
