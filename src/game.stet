@@ -50,6 +50,17 @@ fn Game.visit_tables(edit self, edit visitor: Visitor) {
 
 pub fn share(take game: Game) -> SharedState<Game> { shared_state.new(game, Game.visit_tables) }
 
+// Nobody has come or gone, and this holds of each player as they were and as they are.
+pub spec fn for_everyone(before: Game, after: Game, holds: fn(Player, Player) -> Bool) -> Bool {
+  every name: Name {
+    match (before.players.get(name), after.players.get(name)) {
+      (some(was), some(it)) => holds(was, it)
+      (none, none) => true
+      else => false
+    }
+  }
+}
+
 // ## Coming and going
 
 pub fn Game.join(edit self, name: Name) {
@@ -162,21 +173,86 @@ pub fn Game.order(edit self, name: Name, line: Str) -> Size {
 pub fn Game.stop(edit self, name: Name) { @players.at_to_edit(name).octopus.stop() }
 
 pub fn Game.tick(edit self) {
+  claim @now == old @now + 1 and @reef == old @reef
+
+  // Every octopus gets exactly one tick.
+  claim for_everyone(old self, self, (was, it) => it.follows(was, @reef, @now))
+
+  // **One at a time.** No two slots of anyone's skin change in the same tick.
+  claim for_everyone(old self, self, (was, it) => {
+    it.octopus.pose.skin.is_one_change_from(was.octopus.pose.skin)
+  })
+
+  // **Never spotted.** A motionless perfect match is left in peace, whatever the others do.
+  claim for_everyone(old self, self, (was, it) => {
+    not was.octopus.will_hide(@reef)
+      or (it.octopus.pose.place == was.octopus.pose.place
+        and it.octopus.alarm <= was.octopus.alarm
+        and it.last_sighting == was.last_sighting)
+  })
+
   @now += 1
   @announcements = 0
-  for name in @players.keys() {
-    edit player = @players.at_to_edit(name)
-    outcome = player.octopus.tick(@reef, @now)
-    player.report(outcome, groupers.watcher(player.octopus.pose.place, @now))
-  }
-
+  @move_everyone()
   for place in copy @nests.rocks { @hunt(place) }
   @nests.restock(@now, @players.size())
+}
+
+fn Game.move_everyone(edit self) {
+  claim identical(self, Game { ..old self, players: @players })
+  claim for_everyone(old self, self, (was, it) => it.follows(was, @reef, @now))
+
+  everyone = @players.keys()
+  prove every name: Name { everyone.has(name) == @players.has(name) }
+  prove every j in 0..everyone.size {
+    every i in 0..j { everyone[i] != everyone[j] }
+  }
+
+  for done, next in everyone {
+    invariant every name: Name { @players.has(name) == (old @players).has(name) }
+    invariant every at in done..everyone.size {
+      identical(@players.get(everyone[at]), (old @players).get(everyone[at]))
+    }
+
+    invariant every at in 0..done {
+      (old @players).get(everyone[at]) is some(was)
+        and @players.get(everyone[at]) is some(it)
+        and it.follows(was, @reef, @now)
+    }
+
+    @players.at_to_edit(next).tick(@reef, @now)
+  }
+}
+
+fn Player.tick(edit self, reef: Reef, now: Size) {
+  claim @follows(old self, reef, now)
+
+  outcome = @octopus.tick(reef, now)
+  watcher = groupers.watcher(@octopus.pose.place, now)
+  if outcome.sighting is some(sighting) { @last_sighting = sighting }
+  for line in news.of_tick(@octopus, outcome, @watcher, watcher) { @tell(line) }
+  @watcher = watcher
+}
+
+// The sighting that a player can ask about is the last one that added to their alarm.
+spec fn Player.follows(self, was: Player, reef: Reef, now: Size) -> Bool {
+  @octopus.follows(was.octopus, reef, now)
+    and @last_sighting == (was.octopus.next_sighting(reef, now) else was.last_sighting)
+    and identical(@wardrobe, was.wardrobe)
+}
+
+spec fn Player.is_same_but_for_catch(self, was: Player) -> Bool {
+  @octopus.is_same_but_for_catch(was.octopus)
+    and @last_sighting == was.last_sighting
+    and identical(@wardrobe, was.wardrobe)
 }
 
 // Of those who have lain in wait on a rock, the best disguised gets its crabs. A tie goes to
 // whoever has waited longest, and then by name.
 fn Game.hunt(edit self, place: Place) {
+  claim identical(self, Game { ..old self, players: @players, nests: @nests })
+  claim for_everyone(old self, self, (was, it) => it.is_same_but_for_catch(was))
+
   hunters = @players.keys_where((_, player) => {
     player.octopus.pose.place == place and player.octopus.still_ticks >= crabs.ambush_ticks
   })
@@ -195,12 +271,6 @@ fn Game.hunt(edit self, place: Place) {
       player.tell("{winner} beats you to the crabs.")
     }
   }
-}
-
-fn Player.report(edit self, outcome: Outcome, watcher: Watcher?) {
-  if outcome.sighting is some(sighting) { @last_sighting = sighting }
-  for line in news.of_tick(@octopus, outcome, @watcher, watcher) { @tell(line) }
-  @watcher = watcher
 }
 
 // ## News

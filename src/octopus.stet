@@ -94,41 +94,53 @@ pub data Sighting {
 // What happened to an octopus in one tick. `step` is none if it had nothing planned.
 pub data Outcome { step: Step?, sighting: Sighting?, dropped: Size = 0, stored: Size = 0 }
 
-spec fn Octopus.will_swim(self) -> Bool { @plan.size > 0 and @plan[0] is :swim(_) }
+// With nothing planned, an octopus waits.
+pub spec fn Octopus.next_step(self) -> Step { @plan.first() else :wait }
+
+// A grouper judges the octopus as it is after its step.
+pub spec fn Octopus.next_pose(self) -> Pose { @pose.after(@next_step()) }
+
+pub spec fn Octopus.next_sighting(self, reef: Reef, now: Size) -> Sighting? {
+  sighting_of(@next_pose(), @next_step() is :swim(_), @alarm, reef, now)
+}
+
+// It won't swim, and after its step it will match every cell of its rock that can be seen.
+pub spec fn Octopus.will_hide(self, reef: Reef) -> Bool {
+  @next_step() is not :swim(_)
+    and sight.is_perfect(@next_pose().skin.picture(), reef.rock(@pose.place))
+}
+
+// All that one tick does to an octopus, apart from its crabs. It takes just the first step of its
+// plan, and its alarm rises only by what a grouper saw.
+pub spec fn Octopus.follows(self, was: Octopus, reef: Reef, now: Size) -> Bool {
+  sighting = was.next_sighting(reef, now)
+  @still_ticks == (if was.next_step() is :swim(_) { 0 } else { was.still_ticks + 1 })
+    and if sighting?.is_spotted == true {
+      @pose == Pose { ..was.next_pose(), place: places.den } and @plan.is_empty() and @alarm == 0
+    } else {
+      @pose == was.next_pose()
+        and @plan == was.plan[min(was.plan.size, 1)..]
+        and @alarm
+          == if sighting is some(it) { was.alarm + it.suspicion } else { max(was.alarm - 10, 0) }
+    }
+}
 
 pub fn Octopus.tick(edit self, reef: Reef, now: Size) -> Outcome {
+  claim @follows(old self, reef, now)
+  claim result.sighting == (old self).next_sighting(reef, now)
+
   // **One at a time.** No two slots change in the same tick.
-  claim every a: Slot {
-    every b: Slot {
-      a == b
-        or @pose.skin.slots[a] == (old @pose).skin.slots[a]
-        or @pose.skin.slots[b] == (old @pose).skin.slots[b]
-    }
-  }
+  claim @pose.skin.is_one_change_from((old @pose).skin)
 
   // **Never spotted.** A motionless perfect match is safe, however high the alarm was before.
-  claim if not (old self).will_swim()
-      and sight.is_perfect(@pose.skin.picture(), reef.rock((old @pose).place)) {
+  claim if (old self).will_hide(reef) {
     result.sighting is none and @pose.place == (old @pose).place and @alarm <= old @alarm
-  }
-
-  // A grouper judges the octopus as it is after its step.
-  spec seen = if (old @plan).size > 0 { (old @pose).after((old @plan)[0]) } else { old @pose }
-  claim result.sighting == sighting_of(seen, (old self).will_swim(), old @alarm, reef, now)
-  claim @pose.place == if result.sighting?.is_spotted == true { places.den } else { seen.place }
-
-  claim @pose.skin == seen.skin
-
-  // The rest of the plan is left as it was, unless the octopus is spotted.
-  claim if result.sighting?.is_spotted == true {
-    @plan.is_empty()
-  } else {
-    @plan == (old @plan)[min((old @plan).size, 1)..]
   }
 
   // Crabs are only lost by being spotted, and never once they're banked.
   claim @carried + @banked + result.dropped == old @carried + old @banked and @banked >= old @banked
-  claim result.dropped == 0 or result.sighting?.is_spotted == true
+  claim result.dropped == if result.sighting?.is_spotted == true { old @carried } else { 0 }
+  claim @carried == if @pose.place == places.den { 0 } else { old @carried }
 
   step: Step? = if @plan.is_empty() { none } else { @plan.remove(0) }
   @pose = @pose.after(step else :wait)
@@ -183,8 +195,12 @@ fn Octopus.flee(edit self) -> Size {
 
 // ## Crabs
 
+pub spec fn Octopus.is_same_but_for_catch(self, was: Octopus) -> Bool {
+  self == Octopus { ..was, carried: @carried }
+}
+
 pub fn Octopus.carry(edit self, crabs: Size) {
-  claim identical(self, Octopus { ..old self, carried: @carried })
+  claim @is_same_but_for_catch(old self) and @carried == old @carried + crabs
 
   @carried += crabs
 }

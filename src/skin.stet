@@ -107,3 +107,12 @@ pub spec fn Skin.after_all(self, changes: [Change]) -> Skin {
   last = changes.last() else return self
   @after_all(changes[..changes.size - 1]).after(last)
 }
+
+// No two slots differ.
+pub spec fn Skin.is_one_change_from(self, other: Skin) -> Bool {
+  every a: Slot {
+    every b: Slot {
+      a == b or @slots[a] == other.slots[a] or @slots[b] == other.slots[b]
+    }
+  }
+}
