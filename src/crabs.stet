@@ -34,6 +34,9 @@ pub fn Nests.count_at(self, place: Place) -> Size {
 pub fn Nests.raid(edit self, place: Place) -> Size {
   // No crab is caught twice.
   claim result == (old self).count_at(place) and @count_at(place) == 0
+  claim every other: Place {
+    other == place or @count_at(other) == (old self).count_at(other)
+  }
 
   count = @count_at(place)
   @rocks.retain(rock => rock != place)
@@ -43,6 +46,8 @@ pub fn Nests.raid(edit self, place: Place) -> Size {
 // A busier reef has more nests. The oldest moves now and then, or in time only those that are
 // hardest to reach would be left.
 pub fn Nests.restock(edit self, now: Size, player_count: Size) {
+  claim now % 10 == 0 or @rocks == old @rocks
+
   if now % restock_every != 0 { return }
   if now % move_every == 0 and not @rocks.is_empty() { _ = @rocks.remove(0) }
   while @rocks.size < min(base_nests + player_count, max_nests) {
@@ -50,6 +55,8 @@ pub fn Nests.restock(edit self, now: Size, player_count: Size) {
     if places.column(place) >= first_column { @rocks.push_unique(place) }
   }
 }
+
+expect List.filled_by(8, at => nest_size(first_column + at)) == [1, 1, 2, 2, 2, 3, 3, 3]
 
 test "raided nests come back, away from the den" (seed: Int, player_count: u8) {
   var nests = Nests(seed)

@@ -1,5 +1,7 @@
 // The state that all connections share. A change runs on a draft, so if it's refused or it panics,
 // the game stays as it was.
+part hunts
+
 import shared_state { SharedState, Table, Visitor }
 import ./crabs { Nests }
 import ./groupers { Watcher }
@@ -191,16 +193,42 @@ pub fn Game.tick(edit self) {
         and it.last_sighting == was.last_sighting)
   })
 
+  // **Crabs.** A player keeps their crabs, but for those that they carry if they're spotted, and
+  // gains only a nest that they've won. That nest is then empty, at least until the next
+  // restocking.
+  claim every name: Name {
+    if (old @players).get(name) is some(was) {
+      @players.get(name) is some(it)
+        and it.octopus.banked >= was.octopus.banked
+        and it.octopus.carried + it.octopus.banked
+          == was.octopus.crabs_kept(@reef, @now) + @catch_of(name, old @nests)
+    }
+  }
+
+  claim every place: Place {
+    @now % 10 == 0
+      or @nests.count_at(place) == if @is_hunted(place) { 0 } else { (old @nests).count_at(place) }
+  }
+
+  claim every place in (old @nests).rocks { not @is_hunted(place) or @has_winner(place) }
+
   @now += 1
   @announcements = 0
   @move_everyone()
-  for place in copy @nests.rocks { @hunt(place) }
+  spec moved = self
+  @hunt_everywhere()
   @nests.restock(@now, @players.size())
+  proof catches_change_no_winner(moved, self)
 }
 
 fn Game.move_everyone(edit self) {
   claim identical(self, Game { ..old self, players: @players })
   claim for_everyone(old self, self, (was, it) => it.follows(was, @reef, @now))
+  claim for_everyone(
+    old self,
+    self,
+    (was, it) => it.octopus.carried + it.octopus.banked == was.octopus.crabs_kept(@reef, @now),
+  )
 
   everyone = @players.keys()
   prove every name: Name { everyone.has(name) == @players.has(name) }
@@ -218,6 +246,7 @@ fn Game.move_everyone(edit self) {
       (old @players).get(everyone[at]) is some(was)
         and @players.get(everyone[at]) is some(it)
         and it.follows(was, @reef, @now)
+        and it.octopus.carried + it.octopus.banked == was.octopus.crabs_kept(@reef, @now)
     }
 
     @players.at_to_edit(next).tick(@reef, @now)
@@ -226,6 +255,7 @@ fn Game.move_everyone(edit self) {
 
 fn Player.tick(edit self, reef: Reef, now: Size) {
   claim @follows(old self, reef, now)
+  claim @octopus.carried + @octopus.banked == (old @octopus).crabs_kept(reef, now)
 
   outcome = @octopus.tick(reef, now)
   watcher = groupers.watcher(@octopus.pose.place, now)
@@ -239,38 +269,6 @@ spec fn Player.follows(self, was: Player, reef: Reef, now: Size) -> Bool {
   @octopus.follows(was.octopus, reef, now)
     and @last_sighting == (was.octopus.next_sighting(reef, now) else was.last_sighting)
     and identical(@wardrobe, was.wardrobe)
-}
-
-spec fn Player.is_same_but_for_catch(self, was: Player) -> Bool {
-  @octopus.is_same_but_for_catch(was.octopus)
-    and @last_sighting == was.last_sighting
-    and identical(@wardrobe, was.wardrobe)
-}
-
-// Of those who have lain in wait on a rock, the best disguised gets its crabs. A tie goes to
-// whoever has waited longest, and then by name.
-fn Game.hunt(edit self, place: Place) {
-  claim identical(self, Game { ..old self, players: @players, nests: @nests })
-  claim for_everyone(old self, self, (was, it) => it.is_same_but_for_catch(was))
-
-  hunters = @players.keys_where((_, player) => {
-    player.octopus.pose.place == place and player.octopus.still_ticks >= crabs.ambush_ticks
-  })
-
-  winner = hunters.min_by(
-    name => (@octopus(name).pose.glare(@reef), -@octopus(name).still_ticks, name[..])
-  ) else return
-
-  caught = @nests.raid(place)
-  for name in hunters {
-    edit player = @players.at_to_edit(name)
-    if name == winner {
-      player.octopus.carry(caught)
-      player.tell("You catch {news.crab_count(caught)}! Bring your catch home to the den.")
-    } else {
-      player.tell("{winner} beats you to the crabs.")
-    }
-  }
 }
 
 // ## News

@@ -67,6 +67,13 @@ test "of two who wait on a rock, only the better disguised gets the crab" {
   expect game.take_news(worse).contains("* {better} beats you to the crabs.")
 }
 
+test "between equal disguises, a crab goes to the first name, whoever joined first" {
+  var game = game_with(each(["ann", "bo", "cy"], ["cy", "bo", "ann"]))
+  for name in ["bo", "ann", "cy"] { _ = game.order(name, "{dress_for_23}; {sneak_to_23}") }
+  game.run(30)
+  expect ["ann", "bo", "cy"].map(name => game.octopus(name).carried) == [1, 0, 0]
+}
+
 const mossy: Skin = notation.parse_skin("1 all moss")
 
 // Ann has listed her disguise for two crabs, as number 1, and Bo has three crabs.

@@ -110,11 +110,12 @@ pub spec fn Octopus.will_hide(self, reef: Reef) -> Bool {
     and sight.is_perfect(@next_pose().skin.picture(), reef.rock(@pose.place))
 }
 
-// All that one tick does to an octopus, apart from its crabs. It takes just the first step of its
-// plan, and its alarm rises only by what a grouper saw.
+// All that one tick does to an octopus, apart from what it catches. It takes just the first step of
+// its plan, its alarm rises only by what a grouper saw, and it banks its crabs only in the den.
 pub spec fn Octopus.follows(self, was: Octopus, reef: Reef, now: Size) -> Bool {
   sighting = was.next_sighting(reef, now)
   @still_ticks == (if was.next_step() is :swim(_) { 0 } else { was.still_ticks + 1 })
+    and @banked == (if @pose.place == places.den { was.crabs_kept(reef, now) } else { was.banked })
     and if sighting?.is_spotted == true {
       @pose == Pose { ..was.next_pose(), place: places.den } and @plan.is_empty() and @alarm == 0
     } else {
@@ -123,6 +124,11 @@ pub spec fn Octopus.follows(self, was: Octopus, reef: Reef, now: Size) -> Bool {
         and @alarm
           == if sighting is some(it) { was.alarm + it.suspicion } else { max(was.alarm - 10, 0) }
     }
+}
+
+// The crabs that it will still have after a tick.
+pub spec fn Octopus.crabs_kept(self, reef: Reef, now: Size) -> Int {
+  @banked + if @next_sighting(reef, now)?.is_spotted == true { 0 } else { @carried }
 }
 
 pub fn Octopus.tick(edit self, reef: Reef, now: Size) -> Outcome {
