@@ -42,6 +42,21 @@ pub type Game {
   listing_count: Size = 0,
   announcements: Size = 0,
 }
+  // Every listing has a number that was given out, and a seller who is here to be paid.
+  claim every number: Int {
+    if @listings.get(number) is some(it) { number <= @listing_count and @players.has(it.seller) }
+  }
+
+  // **Fixed offers.** A listing can be withdrawn, but its number never stands for anything else.
+  claim every pub method { @keeps_offers_of(old self) }
+
+pub spec fn Game.keeps_offers_of(self, before: Game) -> Bool {
+  @listing_count >= before.listing_count and every number: Int {
+    number > before.listing_count
+      or @listings.get(number) is none
+      or @listings.get(number) == before.listings.get(number)
+  }
+}
 
 pub fn Game.new(seed: Int) -> Game { Game { reef: Reef(seed), nests: Nests(seed) } }
 
@@ -72,8 +87,23 @@ pub fn Game.join(edit self, name: Name) {
 }
 
 pub fn Game.leave(edit self, name: Name) {
+  // A player takes their own listings with them, and nobody else's.
+  claim every number: Int {
+    was = (old @listings).get(number)
+    @listings.get(number) == if was?.seller == name { none } else { was }
+  }
+
+  numbers = @stall(name)
+  for done, next in numbers {
+    invariant every number: Int {
+      @listings.get(number)
+        == if numbers[..done].has(number) { none } else { (old @listings).get(number) }
+    }
+
+    @listings.remove(next)
+  }
+
   @players.remove(name)
-  @listings.retain((_, listing) => listing.seller != name)
   @tell_everyone("{name} drifts away.")
 }
 
@@ -91,10 +121,38 @@ pub fn Game.forget_disguise(edit self, name: Name, label: Name) {
 
 // ## The market
 
+// The numbers of a seller's listings.
+fn Game.stall(self, seller: Name) -> List<Int> {
+  claim every number in result { @listings.get(number)?.seller == seller }
+  claim every number: Int {
+    @listings.get(number)?.seller != seller or result.has(number)
+  }
+
+  claim every j in 0..result.size {
+    every i in 0..j { result[i] != result[j] }
+  }
+
+  @listings.keys_where((_, listing) => listing.seller == seller)
+}
+
 // Returns the listing's number.
 pub fn Game.sell(edit self, seller: Name, label: Name, price: Size) -> Int {
+  spec offered = (old self).wardrobe(seller).disguises.get(label)
+  claim succeeds == (offered is not none and (old self).stall(seller).size < 5)
+
+  // **True listings.** A new number holds the disguise and the price that were offered.
+  claim if succeeds {
+    offered is some(disguise)
+      and not (old @listings).has(result)
+      and @listings.get(result) == Listing { seller, label, disguise, price }
+  }
+
+  claim every number: Int {
+    (succeeds and number == result) or @listings.get(number) == (old @listings).get(number)
+  }
+
   disguise = @wardrobe(seller).get(label)
-  if @listings.count((_, listing) => listing.seller == seller) >= max_listings_each {
+  if @stall(seller).size >= max_listings_each {
     fail refusal.because("You can list {max_listings_each} disguises at a time. Unsell one first.")
   }
 
@@ -109,12 +167,30 @@ fn Game.listing(self, number: Int) -> Listing {
 }
 
 pub fn Game.unsell(edit self, seller: Name, number: Int) {
+  // Only its seller can withdraw a listing, and always can.
+  claim succeeds == ((old @listings).get(number)?.seller == seller)
+  claim every other: Int {
+    @listings.get(other)
+      == if succeeds and other == number { none } else { (old @listings).get(other) }
+  }
+
   if @listing(number).seller != seller { fail refusal.because("That isn't yours.") }
   @listings.remove(number)
 }
 
 // The buyer gets a copy, called `label`, and the listing stays up.
 pub fn Game.buy(edit self, buyer: Name, number: Int, label: Name) {
+  // **Open for business.** Anyone else can buy it who has the crabs, room for it and a free label.
+  spec owned = (old self).wardrobe(buyer).disguises
+  claim succeeds
+    == ((old @listings).get(number) is some(wanted)
+      and wanted.seller != buyer
+      and wanted.price <= (old self).octopus(buyer).banked
+      and owned.size < 50
+      and not owned.has(label))
+  claim if fails { identical(self, old self) }
+  claim identical(@listings, old @listings)
+
   // **Fair trades.** The buyer gets what was listed, and the seller gets what the buyer pays.
   claim if succeeds {
     (old @listings).get(number) is some(bought)
@@ -132,10 +208,10 @@ pub fn Game.buy(edit self, buyer: Name, number: Int, label: Name) {
 
   // Nobody loses a disguise by buying another.
   claim if succeeds {
-    every kept, disguise in (old self).wardrobe(buyer).disguises {
-      @wardrobe(buyer).disguises.get(kept) == disguise
-    }
+    every kept, disguise in owned { @wardrobe(buyer).disguises.get(kept) == disguise }
   }
+
+  claim for_everyone(old self, self, (was, it) => it.octopus.carried == was.octopus.carried)
 
   listing = @listing(number)
   if listing.seller == buyer { fail refusal.because("That's your own listing.") }
@@ -282,6 +358,9 @@ fn Player.tell(edit self, line: Str) {
 // Only a few get through in a tick, so that nobody can bury a grouper's warning by rejoining or
 // relisting in a loop.
 fn Game.tell_everyone(edit self, line: Str) {
+  claim identical(self, Game { ..old self, players: @players, announcements: @announcements })
+  claim for_everyone(old self, self, (was, it) => identical(it, Player { ..was, news: it.news }))
+
   if @announcements >= max_announcements { return }
   @announcements += 1
   for name in @players.keys() { @players.at_to_edit(name).tell(line) }
