@@ -15,6 +15,18 @@ import ./views
 pub data Session { name: Name, ink: Ink = :plain, rehearsed: Text? = none, has_quit: Bool = false }
 
 pub fn run(edit game: Game, edit session: Session, line: Str) -> Text {
+  spec me = (old session).name
+  claim session.name == me
+
+  // **Only in a tick.** Whatever is typed, no skin, place or alarm changes, and nor does a listing.
+  claim game.is_at_rest_since(old game) and game.keeps_offers_of(old game)
+  claim every who: Name { game.players.has(who) == (old game).players.has(who) }
+
+  // **No harm to others.** And no crab is made or lost, since only a purchase moves any.
+  claim game.spares_all_but(me, old game)
+  claim (every who: Name { game.banked_by(who) == (old game).banked_by(who) })
+    or any number: Int { game.has_sold(number, me, old game) }
+
   name = session.name
   ink = session.ink
   pose = game.octopus(name).pose

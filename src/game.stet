@@ -50,6 +50,20 @@ pub type Game {
   // **Fixed offers.** A listing can be withdrawn, but its number never stands for anything else.
   claim every pub method { @keeps_offers_of(old self) }
 
+  // **Only in a tick.** Nothing else changes a skin, a place, an alarm or what `why` shows.
+  claim every pub method except [tick] { @is_at_rest_since(old self) }
+
+pub spec fn Game.is_at_rest_since(self, before: Game) -> Bool {
+  @now == before.now
+    and @reef == before.reef
+    and identical(@nests, before.nests)
+    and every name: Name {
+      if before.players.get(name) is some(was) and @players.get(name) is some(it) {
+        it.octopus.is_at_rest_since(was.octopus) and it.last_sighting == was.last_sighting
+      }
+    }
+}
+
 pub spec fn Game.keeps_offers_of(self, before: Game) -> Bool {
   @listing_count >= before.listing_count and every number: Int {
     number > before.listing_count
@@ -78,15 +92,55 @@ pub spec fn for_everyone(before: Game, after: Game, holds: fn(Player, Player) ->
   }
 }
 
+// Every other player keeps their place in the game, their plan, their disguises, their listings and
+// all of their crabs.
+pub spec fn Game.spares_all_but(self, actor: Name, before: Game) -> Bool {
+  (every name: Name {
+    name == actor or match (before.players.get(name), @players.get(name)) {
+      (some(was), some(it)) => it.octopus.plan == was.octopus.plan
+        and it.octopus.banked >= was.octopus.banked
+        and identical(it.wardrobe, was.wardrobe)
+      (none, none) => true
+      else => false
+    }
+  })
+    and every number: Int {
+      was = before.listings.get(number)
+      it = @listings.get(number)
+      it == was or was?.seller == actor or (was is none and it?.seller == actor)
+    }
+}
+
+// The only crabs that have moved are a listing's price, from this buyer to its seller.
+pub spec fn Game.has_sold(self, number: Int, buyer: Name, before: Game) -> Bool {
+  before.listings.get(number) is some(sold) and every name: Name {
+    earned = if name == sold.seller { sold.price } else { 0 }
+    spent = if name == buyer { sold.price } else { 0 }
+    @banked_by(name) == before.banked_by(name) + earned - spent
+  }
+}
+
+pub spec fn Game.banked_by(self, name: Name) -> Int { @players.get(name)?.octopus.banked else 0 }
+
 // ## Coming and going
 
 pub fn Game.join(edit self, name: Name) {
+  // A newcomer starts bare in the den, with no crabs.
+  claim succeeds == not (old @players).has(name)
+  claim if succeeds {
+    @players.get(name) is some(it) and it.octopus == Octopus() and it.last_sighting is none
+  }
+
+  claim @spares_all_but(name, old self)
+
   if @players.has(name) { fail refusal.because("That name is taken.") }
   @tell_everyone("{name} slips into the den.")
   @players.put(name, Player {})
 }
 
 pub fn Game.leave(edit self, name: Name) {
+  claim not @players.has(name) and @spares_all_but(name, old self)
+
   // A player takes their own listings with them, and nobody else's.
   claim every number: Int {
     was = (old @listings).get(number)
@@ -211,7 +265,8 @@ pub fn Game.buy(edit self, buyer: Name, number: Int, label: Name) {
     every kept, disguise in owned { @wardrobe(buyer).disguises.get(kept) == disguise }
   }
 
-  claim for_everyone(old self, self, (was, it) => it.octopus.carried == was.octopus.carried)
+  claim if succeeds { @has_sold(number, buyer, old self) }
+  claim @spares_all_but(buyer, old self)
 
   listing = @listing(number)
   if listing.seller == buyer { fail refusal.because("That's your own listing.") }

@@ -50,6 +50,11 @@ pub type Octopus {
 
 pub fn Octopus.new() -> Octopus { Octopus {} }
 
+// Only its plan and its banked crabs may differ.
+pub spec fn Octopus.is_at_rest_since(self, was: Octopus) -> Bool {
+  self == Octopus { ..was, plan: @plan, banked: @banked }
+}
+
 // ## Plans
 
 // Where and how the octopus will be once its plan is done, which is where new orders start from.

@@ -43,6 +43,11 @@ fn leave(name: Name) {
 }
 
 pub fn handle_connection(edit connection: listener.Connection) {
+  // A connection can't bring on a tick or a new game, and leaves only by giving up its seat.
+  claim never uses game.Game.tick
+  claim never uses game.Game.new
+  claim never uses game.Game.leave except [leave]
+
   connection.send("A Few Patches of Skin\n")
   seat = take_seat(edit connection)
   connection.send(help.welcome(seat.name))
