@@ -27,6 +27,8 @@ pub fn run(edit game: Game, edit session: Session, line: Str) -> Text {
   claim (every who: Name { game.banked_by(who) == (old game).banked_by(who) })
     or any number: Int { game.has_sold(number, me, old game) }
 
+  claim if line == "why" { succeeds and result == views.why(game, me, session.ink) }
+
   name = session.name
   ink = session.ink
   pose = game.octopus(name).pose

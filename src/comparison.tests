@@ -51,3 +51,27 @@ test "as many edges are drawn and named as a fish counts" (worn: Skin, under: Sk
   named = list_edges(worn, rock)
   expect named.count("|") + named.count("/") == glare
 }
+
+test "each edge that stands out is drawn in its place and named, and no other is" (
+  worn: Skin,
+  under: Skin,
+) {
+  rock = rock_of(under)
+  drawn = draw(worn, rock, :plain).lines()[2..15].map(line => line.pad_end(60)[24..49].pad_end(25))
+  named = list_edges(worn, rock).words().list()
+  for y in 0..=6 {
+    for x in 0..=8 {
+      is_left = sight.flaw(worn.picture(), rock, Edge { x, y, side: :left }) is not none
+      expect (y < 6 and drawn[2 * y + 1][3 * x] == '|') == is_left
+      expect named.has("{plain_name(x - 1, y)}|{plain_name(x, y)}") == is_left
+
+      is_top = sight.flaw(worn.picture(), rock, Edge { x, y, side: :top }) is not none
+      expect (x < 8 and drawn[2 * y][3 * x + 1] == '-') == is_top
+      expect named.has("{plain_name(x, y - 1)}/{plain_name(x, y)}") == is_top
+    }
+  }
+}
+
+fn plain_name(x: Int, y: Int) -> Text {
+  if 0 <= x < 8 and 0 <= y < 6 { "{"abcdefgh"[x..x + 1]}{y + 1}" } else { "" }
+}

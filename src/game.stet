@@ -47,6 +47,11 @@ pub type Game {
     if @listings.get(number) is some(it) { number <= @listing_count and @players.has(it.seller) }
   }
 
+  // A sighting that's kept for `why` still adds up on this reef.
+  claim every name: Name {
+    if @players.get(name)?.last_sighting is some(it) { it.adds_up(it.pose.glare(@reef)) }
+  }
+
   // **Fixed offers.** A listing can be withdrawn, but its number never stands for anything else.
   claim every pub method { @keeps_offers_of(old self) }
 

@@ -129,6 +129,21 @@ test "a bare octopus is noticed, then spotted, and can ask why" with scenarios {
   })
 }
 
+test "why goes on showing the sighting that raised the alarm, after the octopus has changed"
+    with scenarios {
+  with_server(() => {
+    join("ann")
+    as_seen = send("ann", "look 32")
+    _ = send("ann", "go 32; go den; paint 1 all moss")
+    wait(60s)
+    expect receive("ann").contains("* Mabel eyes you from 2 rocks away. Alarm 62 of 100.\n")
+    expect send("ann", "look 32") != as_seen
+
+    sum = "64 edges + 20 for swimming - 22 overlooked = 62 alarm"
+    expect send("ann", "why").starts_with("Mabel noticed you from 2 rocks away: {sum}.\n{as_seen}")
+  })
+}
+
 test "a hint can be typed back in, and a blend follows on from what's planned" with scenarios {
   with_server(() => {
     join("ann")

@@ -96,6 +96,11 @@ pub data Sighting {
   is_spotted: Bool,
 }
 
+// Its suspicion comes from this many edges and any movement, less what the grouper overlooks.
+pub spec fn Sighting.adds_up(self, edges: Int) -> Bool {
+  @suspicion == edges + (if @has_moved { 20 } else { 0 }) - groupers.tolerance(@watcher.distance)
+}
+
 // What happened to an octopus in one tick. `step` is none if it had nothing planned.
 pub data Outcome { step: Step?, sighting: Sighting?, dropped: Size = 0, stored: Size = 0 }
 

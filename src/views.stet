@@ -6,7 +6,7 @@ import ./groupers { Grouper }
 import ./helper
 import ./names { Name }
 import ./news
-import ./octopus { Pose }
+import ./octopus { Pose, Sighting }
 import ./orders
 import ./places { Place }
 import ./sight
@@ -97,17 +97,31 @@ pub fn plan(game: Game, name: Name) -> Text {
 
 // Shows the player as they were when they last caught a grouper's eye.
 pub fn why(game: Game, name: Name, ink: Ink) -> Text {
+  // **Explanations.** It's about the skin and the rock of that sighting, and not today's, and it
+  // gives as many edges as were counted toward the alarm.
+  claim if game.players.get(name)?.last_sighting is some(seen) {
+    rock = game.reef.rock(seen.pose.place)
+    edges = sight.flawed_edges(seen.pose.skin.picture(), rock).size
+    seen.adds_up(edges)
+      and result.starts_with(verdict(seen, edges))
+      and result.ends_with(
+        comparison.draw(seen.pose.skin, rock, ink) + comparison.list_edges(seen.pose.skin, rock)
+      )
+  }
+
   sighting = game.players.at(name).last_sighting else return "No grouper has noticed you yet.\n"
   pose = sighting.pose
+  verdict(sighting, pose.glare(game.reef))
+    + look(game, pose.skin, pose.place, ink)
+    + comparison.list_edges(pose.skin, game.reef.rock(pose.place))
+}
+
+fn verdict(sighting: Sighting, glare: Size) -> Text {
   movement = if sighting.has_moved { " + {groupers.movement_glare} for swimming" } else { "" }
   overlooked = groupers.tolerance(sighting.watcher.distance)
   verb = if sighting.is_spotted { "spotted" } else { "noticed" }
-  [
-    "{sighting.watcher.grouper.title} {verb} you from {news.range(sighting.watcher)}: ",
-    "{edge_count(pose.glare(game.reef))}{movement} - {overlooked} overlooked = {sighting.suspicion} alarm.\n",
-    look(game, pose.skin, pose.place, ink),
-    comparison.list_edges(pose.skin, game.reef.rock(pose.place)),
-  ].join("")
+  "{sighting.watcher.grouper.title} {verb} you from {news.range(sighting.watcher)}: "
+    + "{edge_count(glare)}{movement} - {overlooked} overlooked = {sighting.suspicion} alarm.\n"
 }
 
 pub fn wardrobe(game: Game, name: Name) -> Text {
