@@ -29,6 +29,12 @@ pub fn run(edit game: Game, edit session: Session, line: Str) -> Text {
 
   claim if line == "why" { succeeds and result == views.why(game, me, session.ink) }
 
+  // `do` plans the steps that `try` would show for the orders that it was last given.
+  claim if line == "do" and succeeds {
+    (old session).rehearsed is some(tried)
+      and game.octopus(me).plan == (old game).octopus(me).plan + (old game).steps_for(me, tried)
+  }
+
   name = session.name
   ink = session.ink
   pose = game.octopus(name).pose
@@ -101,6 +107,14 @@ fn order(edit game: Game, name: Name, line: Str) -> Text {
 
 // The session keeps the orders and not their steps, since the octopus may have moved by `do`.
 fn rehearse(game: Game, edit session: Session, line: Str) -> Text {
+  spec me = game.octopus((old session).name)
+  claim if succeeds {
+    session.rehearsed == line
+      and result.starts_with(
+        rehearsal.rehearse(me.planned_pose(), game.steps_for(session.name, line), game.reef)
+      )
+  }
+
   steps = game.steps_for(session.name, line)
   session.rehearsed = line
   start = game.octopus(session.name).planned_pose()

@@ -1,4 +1,6 @@
 // Plays whole games of generated commands, through the same function as a client's lines.
+import ./groupers
+import ./orders
 import ./skin { Change }
 
 type Who = ann | bo
@@ -78,5 +80,60 @@ test "whatever players type, the rules hold and nothing panics" (moves: List<Mov
     for view in ["map", "why", "market", "who"] {
       _ = run(edit game, edit sessions[Int(who)], view)
     }
+  }
+}
+
+type Order = go(Place) | paint(Change) | blend | pause
+type Orders = List<Order> where 1 <= it.size <= 3
+
+fn order_text(it: Order) -> Text {
+  match it {
+    :go(place) => "go {place}"
+    :paint(change) => "paint {notation.change_text(change)}"
+    :blend => "blend"
+    :pause => "wait 2"
+  }
+}
+
+// Reads the printed table back, so this covers the wording that the proofs leave out.
+test "the ticks after do are as try showed, though it was typed during another plan" (
+  tried: Orders,
+  start: u8,
+  delay: Small,
+) {
+  var game = Game(1), session = Session { name: "ann" }
+  game.join("ann")
+  for _ in 0..start { game.tick() }
+  _ = run(edit game, edit session, "paint 1 all chalk; wait; go 31")
+  shown = run(edit game, edit session, "try {tried.map(order_text).join("; ")}; wait").lines()
+  for tick in 0..=3 {
+    if tick == delay { _ = run(edit game, edit session, "do") }
+    if tick < 3 { game.tick() }
+  }
+
+  rows = shown[1..shown.size - 1]
+  expect game.octopus("ann").plan.size == rows.size
+  for row in rows {
+    was = copy game.octopus("ann")
+    game.tick()
+    pose = was.pose.after(was.plan[0])
+    expect row[6..31].trim() == orders.step_text(was.plan[0])
+    expect row[31..44].words().list() == ["{pose.place}", "{pose.glare(game.reef)}"]
+
+    alarms = row[44..].words().filter_map(word => word.to_int())
+    rise = if groupers.watcher(pose.place, game.now) is some(it) and not alarms.is_empty() {
+      alarms[2 - it.distance]
+    } else {
+      0
+    }
+
+    me = game.octopus("ann")
+    if was.alarm + rise >= 100 {
+      expect me.pose.place == 30 and game.players.at("ann").last_sighting?.suspicion == rise
+      return
+    }
+
+    expect me.pose == pose
+    expect me.alarm == if rise > 0 { was.alarm + rise } else { max(was.alarm - 10, 0) }
   }
 }

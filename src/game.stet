@@ -298,11 +298,20 @@ pub fn Game.octopus(self, name: Name) -> read Octopus { @players.at(name).octopu
 
 // The steps that a line of orders would add to the player's plan.
 pub fn Game.steps_for(self, name: Name, line: Str) -> List<Step> {
+  claim before orders.expand(_, start, _, _) { start == @octopus(name).planned_pose() }
+
   orders.expand(line, @octopus(name).planned_pose(), @reef, @wardrobe(name))
 }
 
 // Adds a line of orders to the player's plan, and returns the number of steps that it took.
 pub fn Game.order(edit self, name: Name, line: Str) -> Size {
+  // The steps go after those already planned, and a line that's refused plans nothing.
+  spec earlier = (old self).octopus(name).plan
+  claim succeeds
+    == ((old self).steps_for(name, line) returns added and earlier.size + added.size <= 60)
+  claim @octopus(name).plan
+    == if succeeds { earlier + (old self).steps_for(name, line) } else { earlier }
+
   steps = @steps_for(name, line)
   @players.at_to_edit(name).octopus.extend_plan(steps)
   steps.size

@@ -120,6 +120,20 @@ pub spec fn Octopus.will_hide(self, reef: Reef) -> Bool {
     and sight.is_perfect(@next_pose().skin.picture(), reef.rock(@pose.place))
 }
 
+// It has taken its next step, and the rest of its plan still stands.
+pub spec fn Octopus.carries_on_from(self, was: Octopus) -> Bool {
+  @pose == was.next_pose() and @plan == was.plan[min(was.plan.size, 1)..]
+}
+
+// So ticks don't change where new orders start from, and `do` finds what `try` did.
+pub proof fn carrying_on_keeps_the_planned_pose(was: Octopus, now: Octopus) {
+  require now.carries_on_from(was)
+
+  claim now.planned_pose() == was.planned_pose()
+
+  if was.plan.size > 0 { steps_join(was.pose, was.plan[..1], was.plan[1..]) }
+}
+
 // All that one tick does to an octopus, apart from what it catches. It takes just the first step of
 // its plan, its alarm rises only by what a grouper saw, and it banks its crabs only in the den.
 pub spec fn Octopus.follows(self, was: Octopus, reef: Reef, now: Size) -> Bool {
@@ -129,8 +143,7 @@ pub spec fn Octopus.follows(self, was: Octopus, reef: Reef, now: Size) -> Bool {
     and if sighting?.is_spotted == true {
       @pose == Pose { ..was.next_pose(), place: places.den } and @plan.is_empty() and @alarm == 0
     } else {
-      @pose == was.next_pose()
-        and @plan == was.plan[min(was.plan.size, 1)..]
+      @carries_on_from(was)
         and @alarm
           == if sighting is some(it) { was.alarm + it.suspicion } else { max(was.alarm - 10, 0) }
     }
