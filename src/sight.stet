@@ -33,11 +33,22 @@ const all_edges: List<Edge> = List.filled_by(edge_count, i => Edge {
   side: if i % 2 == 0 { :left } else { :top },
 })
 
+spec fn position(edge: Edge) -> Int {
+  2 * (edge.y * (skin.width + 1) + edge.x) + if edge.side is :left { 0 } else { 1 }
+}
+
 proof fn is_listed(edge: Edge) {
   claim all_edges.has(edge)
 
-  spec at = 2 * (edge.y * (skin.width + 1) + edge.x) + if edge.side is :left { 0 } else { 1 }
-  prove all_edges[at] == edge
+  prove all_edges[position(edge)] == edge
+}
+
+proof fn none_is_listed_twice() {
+  claim every j in 0..all_edges.size {
+    every i in 0..j { all_edges[i] != all_edges[j] }
+  }
+
+  prove every at in 0..all_edges.size { position(all_edges[at]) == at }
 }
 
 // Returns none for a cell that's hidden, or off the skin.
@@ -47,6 +58,8 @@ inline fn glimpse(picture: Picture, rock: Rock, x: Int, y: Int) -> Glimpse? {
 }
 
 pub inline fn flaw(picture: Picture, rock: Rock, edge: Edge) -> Flaw? {
+  claim (result is not none) == stands_out(picture, rock, edge)
+
   here = glimpse(picture, rock, edge.x, edge.y)
   across = match edge.side {
     :left => glimpse(picture, rock, edge.x - 1, edge.y)
@@ -59,6 +72,27 @@ pub inline fn flaw(picture: Picture, rock: Rock, edge: Edge) -> Flaw? {
     (some(a), some(b)) if a.skin == a.rock and b.skin == b.rock => none
     (some(a), some(b)) => flaw_between_mismatched(a.skin != b.skin, a.rock != b.rock)
   }
+}
+
+// **Which edges.** Between two cells in view, an edge stands out if either is the wrong color, and
+// the skin or the rock changes color there. With one cell in view, it does if that cell is wrong.
+spec fn stands_out(picture: Picture, rock: Rock, edge: Edge) -> Bool {
+  here = cell_in_view(rock, edge.x, edge.y)
+  across = if edge.side is :left {
+    cell_in_view(rock, edge.x - 1, edge.y)
+  } else {
+    cell_in_view(rock, edge.x, edge.y - 1)
+  }
+
+  is_wrong =
+    (here is some(a) and rock[a] != picture[a]) or (across is some(b) and rock[b] != picture[b])
+  is_smooth =
+    here is some(c) and across is some(d) and picture[c] == picture[d] and rock[c] == rock[d]
+  is_wrong and not is_smooth
+}
+
+spec fn cell_in_view(rock: Rock, x: Int, y: Int) -> Int? {
+  if 0 <= x < 8 and 0 <= y < 6 and rock[y * 8 + x] is not none { y * 8 + x } else { none }
 }
 
 table flaw_between_mismatched(skin_has_edge: Bool, rock_has_edge: Bool) -> Flaw? {
@@ -83,11 +117,16 @@ pub spec fn is_perfect(picture: Picture, rock: Rock) -> Bool {
 }
 
 pub fn flawed_edges(picture: Picture, rock: Rock) -> List<Edge> {
-  // **Explanations.** These are all the edges that stand out, and as many as a fish counts.
+  // **Explanations.** These are all the edges that stand out, once each, and as many as a fish
+  // counts.
   claim every edge: Edge { result.has(edge) == (flaw(picture, rock, edge) is not none) }
   claim result.size == glare(picture, rock)
+  claim every j in 0..result.size {
+    every i in 0..j { result[i] != result[j] }
+  }
 
   prove every edge: Edge { all_edges.has(edge) } by { is_listed(edge) }
+  proof none_is_listed_twice()
   all_edges.filter(edge => flaw(picture, rock, edge) is not none)
 }
 
