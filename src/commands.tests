@@ -1,6 +1,7 @@
 // Plays whole games of generated commands, through the same function as a client's lines.
 import ./groupers
 import ./orders
+import ./octopus { Pose }
 import ./skin { Change }
 
 type Who = ann | bo
@@ -136,4 +137,40 @@ test "the ticks after do are as try showed, though it was typed during another p
     expect me.pose == pose
     expect me.alarm == if rise > 0 { was.alarm + rise } else { max(was.alarm - 10, 0) }
   }
+}
+
+// ## What players read
+
+test "a hint, typed back in, takes the match to just where it said" (worn: Skin, place: Place) {
+  var game = Game(1), session = Session { name: "ann" }
+  game.join("ann")
+  game.keep_disguise("ann", "it", worn)
+  _ = run(edit game, edit session, "wait; wear it; go {place}")
+  before = Pose { place, skin: worn }.glare(game.reef)
+  hint = run(edit game, edit session, "hint").trim_prefix("After your plan: ").trim_suffix(".\n")
+  (line, promise) = hint.cut_text(" would take you from ")
+  if promise is none {
+    expect run(edit game, edit session, "blend") == "Planned 0 steps.\n"
+    return
+  }
+
+  expect run(edit game, edit session, line) == "Planned 1 step.\n"
+  after = game.octopus("ann").planned_pose().glare(game.reef)
+  expect after < before and promise == "{before.with_noun("edge", "edges")} to {after}"
+}
+
+test "a sketch is fitted to the rock that was named" (draft: Skin, place: Place) {
+  var game = Game(1), session = Session { name: "ann" }
+  game.join("ann")
+  game.keep_disguise("ann", "it", draft)
+  _ = run(edit game, edit session, "sketch it {place}")
+  expect game.wardrobe("ann").get("it") == helper.sketch(draft, game.reef.rock(place))
+}
+
+test "every one of a long line of orders is rehearsed and planned" {
+  var game = Game(1), session = Session { name: "ann" }
+  game.join("ann")
+  line = List.filled(30, "go e; go w").join("; ")
+  expect run(edit game, edit session, "try {line}").lines().size == 1 + 60 + 1
+  expect run(edit game, edit session, "do") == "Planned 60 steps.\n"
 }

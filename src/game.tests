@@ -57,6 +57,20 @@ test "being spotted costs the crabs that are carried" {
   expect game.octopus("ann").carried == 0 and game.octopus("ann").banked == 0
 }
 
+test "the news gives the alarm as it stands, at each tick until a player is spotted" {
+  var game = game_with(["ann"]), warnings = 0
+  _ = game.order("ann", "paint 1 all chalk; go 31")
+  while game.players.at("ann").last_sighting?.is_spotted != true {
+    before = game.octopus("ann").alarm
+    game.tick()
+    alarm = game.octopus("ann").alarm
+    expect game.take_news("ann").contains("Alarm {alarm} of 100.") == (alarm > before)
+    if alarm > before { warnings += 1 }
+  }
+
+  expect warnings >= 3
+}
+
 test "of two who wait on a rock, only the better disguised gets the crab" {
   (better, worse) = each(("ann", "bo"), ("bo", "ann"))
   var game = game_with(["ann", "bo"])

@@ -112,6 +112,20 @@ test "a plan is carried out a step a tick, however fast it was typed" with scena
   })
 }
 
+test "players who type at the same time each get one step a tick, and no more" with scenarios {
+  with_server(() => {
+    players = ["ann", "bo", "cy", "di"]
+    for name in players { join(name) }
+    lines = "paint 1 all sand\npaint 2 a1 moss\nlook\npaint 3 b1 plum"
+    _ = simulate(only: [], () => tasks.map(players, name => send(name, lines)))
+
+    wait(10s)
+    for name in players { expect receive(name) == "* paint 1 all sand (2 left)\n" }
+    wait(10s)
+    for name in players { expect receive(name) == "* paint 2 a1 moss (1 left)\n" }
+  })
+}
+
 test "a bare octopus is noticed, then spotted, and can ask why" with scenarios {
   with_server(() => {
     join("ann")

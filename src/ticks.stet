@@ -2,7 +2,7 @@
 part of game
 
 pub fn Game.tick(edit self) {
-  claim @now == old @now + 1 and @reef == old @reef
+  claim @now == old @now + 1 and @reef == old @reef and identical(@listings, old @listings)
 
   // Every octopus gets exactly one tick.
   claim for_everyone(old self, self, (was, it) => it.follows(was, @reef, @now))
