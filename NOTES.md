@@ -12,14 +12,18 @@
 4. At most one rectangle of my skin changes in a tick.
 5. The helper never suggests a change that makes my match worse.
 6. In a trade I get the disguise that was listed, at the price that was listed, and no crab is made or lost.
+7. Only a tick changes my skin, my place or my alarm. No command does, mine or anyone else's.
+8. A nest's crabs go to one player, once.
+9. If nothing disturbs my plan, the ticks after `do` are as `try` showed.
 
 ## Other rules
 The in-game `rules` and `help` (src/help.stet) give the numbers for sight, alarm and crabs, and the commands.
-- Only the nearest grouper counts. Groupers move one rock every four ticks on fixed rounds, and never give chase.
+- Only the nearest grouper counts, and a tie goes to Mabel and then Bruno. Groupers move one rock every four ticks on fixed rounds, and never give chase.
 - Being spotted also drops your plan and clears your alarm. Your skin stays as it was.
 - New orders go after those already planned, and `hint`, `blend` and `try` start from there. A line that's refused plans nothing.
+- `do` works out the last rehearsed orders afresh. So after `stop`, other orders, being spotted or a change to a disguise, its steps may differ from those shown. Only `do` checks that the plan has room for them.
 - A nest has one crab in columns 2 and 3, two in 4 to 6, and three in 7 to 9. Every 10 ticks the reef is restocked to six nests and one for each player, up to 30. Every 50 the oldest moves.
-- If several octopuses have waited long enough on a nest, the one with the fewest edges showing gets it. Ties go to the longest wait, and then by name.
+- If several octopuses have waited long enough on a nest, the one with the fewest edges showing gets it. Ties go to the longest wait, and then by name. A wait counts from the last swim, even if the nest came later.
 - Crabs are banked on reaching the den, and only banked crabs can be spent. They're gone when their player leaves, and so are that player's listings.
 - A listing is a copy, which any number of players can buy. Buyers see how well it matches, but not its patches. A price of 0 makes it a gift, and the seller isn't told who takes it.
 - `save`, `design` and `sketch` change a disguise of the same name. `buy` refuses to.

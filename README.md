@@ -36,19 +36,37 @@ A grouper counts edges that stand out, and `why` draws and names the ones that i
 
 ## What's proved
 
-- An octopus that doesn't swim, and matches every visible cell of its rock, isn't noticed or spotted in that tick, however high its alarm was.
-- The watching grouper notices exactly when the edges that stand out, plus 20 for swimming, are more than it overlooks. Cells under weed make no difference, and a visible wrong cell always shows at least one edge.
-- The edges that are picked out for a player are all those that stand out, and as many as a grouper counts.
-- No skin or disguise has more than five rectangles, and an octopus's tick changes at most one.
-- Each change that the helper suggests leaves fewer edges standing out, and a sketch is never worse than the disguise that it replaces.
-- In its tick, an octopus loses crabs only by being spotted, and never banked ones.
-- When a purchase goes through, the buyer gets the listed disguise and loses none, the seller gets the listed price from the buyer, and nobody else is touched.
+The proofs cover calls that return, and don't rule out a panic. They stop at the text: reading a line, wording a reply and the network are only tested, except where it says otherwise.
 
-The rest is only tested. That includes which edges stand out (against a plain count), which grouper is nearest, drawing the edges, that each octopus gets one step a tick, that the helper is asked about the right rock, catching crabs, that a listing never changes, reading commands, and a full server of 200 players.
+**Being seen**
+- In a tick of the game, an octopus that doesn't swim, and matches every visible cell of its rock, isn't noticed or spotted, however high its alarm was and whatever the others do.
+- A skin or a disguise has at most five rectangles, and the picture that a grouper judges is exactly what they paint.
+- The edges that a grouper counts are those that the two rules above give, once each. Cells under weed make no difference, and a visible wrong cell always shows at least one edge.
+- A rock is watched exactly when it isn't the den and a grouper is within two rocks, and the nearest one watches. Every other rock is watched at some time. The groupers' rounds are only tested.
+- That grouper notices exactly when the edges, plus 20 for swimming, are more than it overlooks. The excess is added to the alarm, and nothing else raises it. The numbers that it overlooks are only tested.
+
+**Ticks and commands**
+- A tick takes each octopus through just the first step of its plan, and changes at most one of its rectangles. That ticks come at the set pace is only tested.
+- No line that a player types changes a skin, a place, an alarm or carried crabs, and a connection can't bring on a tick.
+- Nor does a line change another player's plan, disguises or listings, or take any of their crabs.
+
+**The helper, `why` and `try`**
+- Each change that the helper suggests leaves fewer edges standing out, and so does each step of a `blend`, on the skin and rock that the steps before it lead to. `hint` asks about the end of the plan. That it prints the helper's answer, and how good the helper is, are only tested.
+- A sketch is never worse on its rock than the disguise that it replaces.
+- `why` is about the last sighting that added to the alarm, with the skin and rock of that moment, and its sum adds up. Drawing and naming the edges is only tested.
+- `do` plans the steps that `try` would show at that moment, and a tick that doesn't spot the octopus leaves their starting point alone. If the plan then runs undisturbed, each row of the rehearsal has that tick's step, rock and edges, and what a grouper adds to the alarm. Printing the rows is only tested.
+
+**Crabs and trades**
+- In a tick, a player loses only the crabs that they carry, and only by being spotted. They gain only a nest that they've won.
+- If anyone has waited long enough on a nest, it's emptied, and exactly one of them gets all its crabs: the best disguised, with ties going to the longest wait and then by name. Where nests appear, and their sizes, are only tested.
+- A listing holds the disguise and price that were offered, and its number never comes to mean anything else. It can be withdrawn only by its seller, and leaves with them.
+- A purchase goes through exactly when the listing is someone else's, and the buyer has the banked crabs, room in their wardrobe and an unused name for it. The buyer gets the listed disguise and loses none, the seller gets the listed price from the buyer, and nobody else is touched. No other command moves a crab. What `market` prints is only tested.
+
+The rest is only tested too. That includes growing the reef, turning `go` and `wear` into steps, the news, players who act at the same time, and a full server of 200. Generated tests compare the market with a plain one, and play out what `try` and `hint` print.
 
 ## The code
 
 - **skin**, **sight**, **groupers**, **octopus** and **helper** are the rules of camouflage. **places**, **reef** and **crabs** are the world.
-- **game** is the shared state, with its ticks and the market. **wardrobe** holds a player's disguises.
+- **game** is the shared state, and **ticks**, **hunts** and **market** are its parts. **wardrobe** holds a player's disguises.
 - **talk** handles a connection, **commands** carries out a line, and **orders** and **notation** read plans and patches.
 - **views**, **comparison**, **drawing**, **rehearsal**, **news** and **help** write what players see.
