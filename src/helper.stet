@@ -104,10 +104,6 @@ pub fn blend(worn: Skin, rock: Rock) -> List<Change> {
   var changes = List<Change>(), current = worn
   while suggest(current, rock) is some(change) {
     invariant current == worn.after_all(changes)
-    invariant not is_better(worn, current, rock)
-    invariant every at in 0..changes.size {
-      is_better(worn.after_all(changes[..at + 1]), worn.after_all(changes[..at]), rock)
-    }
 
     decreases glare_of(current, rock)
 

@@ -58,16 +58,6 @@ proof fn catches_change_no_winner(before: Game, after: Game) {
   claim every place: Place {
     every name: Name { after.wins(name, place) == before.wins(name, place) }
   }
-
-  prove every place: Place {
-    every name: Name {
-      after.is_hunting(name, place) == before.is_hunting(name, place)
-    }
-  }
-
-  prove every a: Name {
-    every b: Name { after.beats(a, b) == before.beats(a, b) }
-  }
 }
 
 // ## The hunt

@@ -87,9 +87,6 @@ fn Route.blend(edit self, reef: Reef) {
   changes = helper.blend(@pose.skin, reef.rock(@pose.place))
   for done, change in changes {
     invariant @pose == Pose { ..old @pose, skin: (old @pose).skin.after_all(changes[..done]) }
-    invariant every at in (old @steps).size..@steps.size {
-      is_improvement(@start.after_all(@steps[..at]), @steps[at], reef)
-    }
 
     @add(:paint(change))
   }

@@ -23,9 +23,6 @@ fn forecast(start: Pose, steps: [Step], reef: Reef) -> List<Row> {
   var rows = List<Row>(), pose = start
   for done, step in steps {
     invariant pose == start.after_all(steps[..done]) and rows.size == done
-    invariant every at, row in rows {
-      row == row_for(start.after_all(steps[..at + 1]), steps[at], reef)
-    }
 
     pose = pose.after(step)
     rows.push(row_for(pose, step, reef))

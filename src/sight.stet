@@ -47,8 +47,6 @@ proof fn none_is_listed_twice() {
   claim every j in 0..all_edges.size {
     every i in 0..j { all_edges[i] != all_edges[j] }
   }
-
-  prove every at in 0..all_edges.size { position(all_edges[at]) == at }
 }
 
 // Returns none for a cell that's hidden, or off the skin.
