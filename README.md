@@ -60,7 +60,7 @@ The proofs cover calls that return, and don't rule out a panic. They stop at the
 - In a tick, a player loses only the crabs that they carry, and only by being spotted. They gain only a nest that they've won.
 - If anyone has waited long enough on a nest, it's emptied, and exactly one of them gets all its crabs: the best disguised, with ties going to the longest wait and then by name. Where nests appear, and their sizes, are only tested.
 - A listing holds the disguise and price that were offered, and its number never comes to mean anything else. It can be withdrawn only by its seller, and leaves with them.
-- A purchase goes through exactly when the listing is someone else's, and the buyer has the banked crabs, room in their wardrobe and an unused name for it. The buyer gets the listed disguise and loses none, the seller gets the listed price from the buyer, and nobody else is touched. No other command moves a crab. What `market` prints is only tested.
+- A purchase goes through exactly when the listing is someone else's, and the buyer has the banked crabs, room in their wardrobe and an unused name for it. The buyer gets the listed disguise and loses none, the seller gets the listed price from the buyer, and nobody else is touched. Whatever a player types, crabs move only in that way, from them to a seller. What `market` prints is only tested.
 
 The rest is only tested too. That includes growing the reef, turning `go` and `wear` into steps, the news, players who act at the same time, and a full server of 200. Generated tests compare the market with a plain one, and play out what `try` and `hint` print.
 

@@ -20,12 +20,11 @@ pub fn run(edit game: Game, edit session: Session, line: Str) -> Text {
 
   // **Only in a tick.** Whatever is typed, no skin, place or alarm changes, and nor does a listing.
   claim game.is_at_rest_since(old game) and game.keeps_offers_of(old game)
-  claim every who: Name { game.players.has(who) == (old game).players.has(who) }
+  claim game.has_players_of(old game)
 
-  // **No harm to others.** And no crab is made or lost, since only a purchase moves any.
+  // **No harm to others.** And no crab is made or lost, since they move only as a listing's price.
   claim game.spares_all_but(me, old game)
-  claim (every who: Name { game.banked_by(who) == (old game).banked_by(who) })
-    or any number: Int { game.has_sold(number, me, old game) }
+  claim game.has_savings_of(old game) or any number: Int { game.has_sold(number, me, old game) }
 
   claim if line == "why" { succeeds and result == views.why(game, me, session.ink) }
 

@@ -53,6 +53,8 @@ pub type Game {
   // **Only in a tick.** Nothing else changes a skin, a place, an alarm or what `why` shows.
   claim every pub method except [tick] { @is_at_rest_since(old self) }
 
+  claim every pub method except [join, leave] { @has_players_of(old self) }
+
 pub fn Game.new(seed: Int) -> Game { Game { reef: Reef(seed), nests: Nests(seed) } }
 
 fn Game.visit_tables(edit self, edit visitor: Visitor) {
@@ -106,10 +108,14 @@ pub fn Game.leave(edit self, name: Name) {
 pub fn Game.wardrobe(self, name: Name) -> read Wardrobe { @players.at(name).wardrobe }
 
 pub fn Game.keep_disguise(edit self, name: Name, label: Name, disguise: Skin) {
+  claim @spares_all_but(name, old self) and @has_savings_of(old self)
+
   @players.at_to_edit(name).wardrobe.put(label, disguise)
 }
 
 pub fn Game.forget_disguise(edit self, name: Name, label: Name) {
+  claim @spares_all_but(name, old self) and @has_savings_of(old self)
+
   @players.at_to_edit(name).wardrobe.forget(label)
 }
 
@@ -132,13 +138,18 @@ pub fn Game.order(edit self, name: Name, line: Str) -> Size {
     == ((old self).steps_for(name, line) returns added and earlier.size + added.size <= 60)
   claim @octopus(name).plan
     == if succeeds { earlier + (old self).steps_for(name, line) } else { earlier }
+  claim @spares_all_but(name, old self) and @has_savings_of(old self)
 
   steps = @steps_for(name, line)
   @players.at_to_edit(name).octopus.extend_plan(steps)
   steps.size
 }
 
-pub fn Game.stop(edit self, name: Name) { @players.at_to_edit(name).octopus.stop() }
+pub fn Game.stop(edit self, name: Name) {
+  claim @spares_all_but(name, old self) and @has_savings_of(old self)
+
+  @players.at_to_edit(name).octopus.stop()
+}
 
 // ## News
 
@@ -162,10 +173,19 @@ fn Game.tell_everyone(edit self, line: Str) {
 pub fn Game.has_news(self, name: Name) -> Bool { not @players.at(name).news.is_empty() }
 
 pub fn Game.take_news(edit self, name: Name) -> Text {
+  claim identical(self, Game { ..old self, players: @players })
+  claim for_everyone(old self, self, (was, it) => identical(it, Player { ..was, news: it.news }))
+
   replace(edit @players.at_to_edit(name).news, "")
 }
 
 // ## Terms for claims
+
+pub spec fn Game.has_players_of(self, before: Game) -> Bool {
+  opaque
+
+  every name: Name { @players.has(name) == before.players.has(name) }
+}
 
 // Nobody has come or gone, and this holds of each player as they were and as they are.
 pub spec fn for_everyone(before: Game, after: Game, holds: fn(Player, Player) -> Bool) -> Bool {
@@ -181,6 +201,8 @@ pub spec fn for_everyone(before: Game, after: Game, holds: fn(Player, Player) ->
 // Every other player keeps their place in the game, their plan, their disguises, their listings and
 // all of their crabs.
 pub spec fn Game.spares_all_but(self, actor: Name, before: Game) -> Bool {
+  opaque
+
   (every name: Name {
     name == actor or match (before.players.get(name), @players.get(name)) {
       (some(was), some(it)) => it.octopus.plan == was.octopus.plan
@@ -198,6 +220,8 @@ pub spec fn Game.spares_all_but(self, actor: Name, before: Game) -> Bool {
 }
 
 pub spec fn Game.is_at_rest_since(self, before: Game) -> Bool {
+  opaque
+
   @now == before.now
     and @reef == before.reef
     and identical(@nests, before.nests)

@@ -37,6 +37,8 @@ pub fn Game.sell(edit self, seller: Name, label: Name, price: Size) -> Int {
     (succeeds and number == result) or @listings.get(number) == (old @listings).get(number)
   }
 
+  claim @spares_all_but(seller, old self) and @has_savings_of(old self)
+
   disguise = @wardrobe(seller).get(label)
   if @stall(seller).size >= max_listings_each {
     fail refusal.because("You can list {max_listings_each} disguises at a time. Unsell one first.")
@@ -59,6 +61,8 @@ pub fn Game.unsell(edit self, seller: Name, number: Int) {
     @listings.get(other)
       == if succeeds and other == number { none } else { (old @listings).get(other) }
   }
+
+  claim @spares_all_but(seller, old self) and @has_savings_of(old self)
 
   if @listing(number).seller != seller { fail refusal.because("That isn't yours.") }
   @listings.remove(number)
@@ -122,6 +126,8 @@ pub fn Game.buy(edit self, buyer: Name, number: Int, label: Name) {
 // ## Terms for claims
 
 pub spec fn Game.keeps_offers_of(self, before: Game) -> Bool {
+  opaque
+
   @listing_count >= before.listing_count and every number: Int {
     number > before.listing_count
       or @listings.get(number) is none
@@ -129,8 +135,16 @@ pub spec fn Game.keeps_offers_of(self, before: Game) -> Bool {
   }
 }
 
+pub spec fn Game.has_savings_of(self, before: Game) -> Bool {
+  opaque
+
+  every name: Name { @banked_by(name) == before.banked_by(name) }
+}
+
 // The only crabs that have moved are a listing's price, from this buyer to its seller.
 pub spec fn Game.has_sold(self, number: Int, buyer: Name, before: Game) -> Bool {
+  opaque
+
   before.listings.get(number) is some(sold) and every name: Name {
     earned = if name == sold.seller { sold.price } else { 0 }
     spent = if name == buyer { sold.price } else { 0 }
@@ -138,4 +152,4 @@ pub spec fn Game.has_sold(self, number: Int, buyer: Name, before: Game) -> Bool 
   }
 }
 
-pub spec fn Game.banked_by(self, name: Name) -> Int { @players.get(name)?.octopus.banked else 0 }
+spec fn Game.banked_by(self, name: Name) -> Int { @players.get(name)?.octopus.banked else 0 }
