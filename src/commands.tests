@@ -1,7 +1,6 @@
 // Plays whole games of generated commands, through the same function as a client's lines.
 import ./groupers
 import ./orders
-import ./octopus { Pose }
 import ./skin { Change }
 
 type Who = ann | bo
@@ -145,8 +144,10 @@ test "a hint, typed back in, takes the match to just where it said" (worn: Skin,
   var game = Game(1), session = Session { name: "ann" }
   game.join("ann")
   game.keep_disguise("ann", "it", worn)
-  _ = run(edit game, edit session, "wait; wear it; go {place}")
-  before = Pose { place, skin: worn }.glare(game.reef)
+
+  // After a blend, the helper has no hint left to give.
+  _ = run(edit game, edit session, "wait; wear it; go {place}; {each("", "blend")}")
+  before = game.octopus("ann").planned_pose().glare(game.reef)
   hint = run(edit game, edit session, "hint").trim_prefix("After your plan: ").trim_suffix(".\n")
   (line, promise) = hint.cut_text(" would take you from ")
   if promise is none {
