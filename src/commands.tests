@@ -138,6 +138,30 @@ test "the ticks after do are as try showed, though it was typed during another p
   }
 }
 
+test "do plans nothing once the rehearsal is out of date" {
+  var game = Game(1), session = Session { name: "ann" }
+  game.join("ann")
+  _ = run(edit game, edit session, "design it 1 all chalk, 2 b2:e5 coral|slate")
+  _ = run(edit game, edit session, "wait; go 20")
+  _ = run(edit game, edit session, "try wear it; go s e")
+  _ = run(edit game, edit session, each("stop", "go n", "design it 1 all plum", "do"))
+
+  planned = copy game.octopus("ann").plan
+  expect run(edit game, edit session, "do") fails Refusal { .. }
+  expect game.octopus("ann").plan == planned
+}
+
+test "do plans nothing for a player who has been spotted since the rehearsal" {
+  var game = Game(1), session = Session { name: "ann" }
+  game.join("ann")
+  _ = run(edit game, edit session, "go 33")
+  _ = run(edit game, edit session, "try go n")
+  while game.players.at("ann").last_sighting?.is_spotted != true { game.tick() }
+
+  expect run(edit game, edit session, "do") fails Refusal { .. }
+  expect game.octopus("ann").plan.is_empty()
+}
+
 // ## What players read
 
 test "a hint, typed back in, takes the match to just where it said" (worn: Skin, place: Place) {
