@@ -5,6 +5,7 @@ import ./help
 import ./helper
 import ./names { Name }
 import ./notation
+import ./octopus { Pose, Step }
 import ./places { Place }
 import ./refusal { Refusal }
 import ./rehearsal
@@ -12,7 +13,15 @@ import ./skin { Skin }
 import ./views
 
 // What a connection remembers between lines.
-pub data Session { name: Name, ink: Ink = :plain, rehearsed: Text? = none, has_quit: Bool = false }
+pub data Session {
+  name: Name,
+  ink: Ink = :plain,
+  rehearsed: Rehearsed? = none,
+  has_quit: Bool = false,
+}
+
+// The orders that `try` was last given, and the steps that it showed for them from `start`.
+pub data Rehearsed { orders: Text, start: Pose, steps: List<Step> }
 
 pub fn run(edit game: Game, edit session: Session, line: Str) -> Text {
   spec me = (old session).name
@@ -28,10 +37,22 @@ pub fn run(edit game: Game, edit session: Session, line: Str) -> Text {
 
   claim if line == "why" { succeeds and result == views.why(game, me, session.ink) }
 
-  // `do` plans the steps that `try` would show for the orders that it was last given.
+  // **No surprises.** A rehearsal is only remembered as it's shown. `do` plans just those steps,
+  // and only where they'll start from the same rock and skin.
+  claim session.rehearsed == (old session).rehearsed
+    or (succeeds and session.rehearsed is some(it) and it.is_shown_by(result, game))
   claim if line == "do" and succeeds {
-    (old session).rehearsed is some(tried)
-      and game.octopus(me).plan == (old game).octopus(me).plan + (old game).steps_for(me, tried)
+    (old session).rehearsed is some(shown)
+      and (old game).octopus(me).planned_pose() == shown.start
+      and game.octopus(me).plan == (old game).octopus(me).plan + shown.steps
+  }
+
+  // It isn't refused while the rehearsal still holds and the plan has room.
+  claim if line == "do" and (old session).rehearsed is some(shown) {
+    succeeds
+      or (old game).octopus(me).planned_pose() != shown.start
+      or not ((old game).steps_for(me, shown.orders) returns steps and steps == shown.steps)
+      or (old game).octopus(me).plan.size + shown.steps.size > 60
   }
 
   name = session.name
@@ -89,8 +110,7 @@ pub fn run(edit game: Game, edit session: Session, line: Str) -> Text {
       "You keep still.\n"
     }
     ["try", _, ..] => rehearse(game, edit session, words[1..].join(" "))
-    ["do"] =>
-      order(edit game, name, session.rehearsed else fail refusal.because("Try some orders first."))
+    ["do"] => confirm(edit game, session)
     else => order(edit game, name, line)
   }
 }
@@ -104,20 +124,28 @@ fn order(edit game: Game, name: Name, line: Str) -> Text {
   "Planned {game.order(name, line).with_noun("step", "steps")}.\n"
 }
 
-// The session keeps the orders and not their steps, since the octopus may have moved by `do`.
 fn rehearse(game: Game, edit session: Session, line: Str) -> Text {
-  spec me = game.octopus((old session).name)
   claim if succeeds {
-    session.rehearsed == line
-      and result.starts_with(
-        rehearsal.rehearse(me.planned_pose(), game.steps_for(session.name, line), game.reef)
-      )
+    session.rehearsed is some(it)
+      and it.is_shown_by(result, game)
+      and it.orders == line
+      and it.start == game.octopus(session.name).planned_pose()
+      and it.steps == game.steps_for(session.name, line)
   }
 
   steps = game.steps_for(session.name, line)
-  session.rehearsed = line
   start = game.octopus(session.name).planned_pose()
+  session.rehearsed = Rehearsed { orders: line, start, steps }
   "{rehearsal.rehearse(start, steps, game.reef)}Type do to plan these orders.\n"
+}
+
+spec fn Rehearsed.is_shown_by(self, reply: Str, game: Game) -> Bool {
+  reply.starts_with(rehearsal.rehearse(@start, @steps, game.reef))
+}
+
+fn confirm(edit game: Game, session: Session) -> Text {
+  shown = session.rehearsed else fail refusal.because("Try some orders first.")
+  order(edit game, session.name, shown.orders)
 }
 
 fn show(game: Game, session: Session, label: Str, place: Place) -> Text {

@@ -114,7 +114,7 @@ fn tidy(line: [u8]) -> Text { line.utf8_lossy().trim().lower_ascii() }
 
 fn answer(edit session: Session, line: Str) -> Text {
   (reply, next) = shared_state.change(Shared, (game, tx) => {
-    var draft = session
+    var draft = copy session
     text = commands.run(edit game, edit draft, line)
     tx.wake_all(news_added)
     (text, draft)
