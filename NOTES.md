@@ -21,7 +21,7 @@ The in-game `rules` and `help` (src/help.stet) give the numbers for sight, alarm
 - Only the nearest grouper counts, and a tie goes to Mabel and then Bruno. Groupers move one rock every four ticks on fixed rounds, and never give chase.
 - Being spotted also drops your plan and clears your alarm. Your skin stays as it was.
 - New orders go after those already planned, and `hint`, `blend` and `try` start from there. A line that's refused plans nothing.
-- `do` works out the last rehearsed orders afresh. So after `stop`, other orders, being spotted or a change to a disguise, its steps may differ from those shown. Only `do` checks that the plan has room for them.
+- `do` plans the steps that the last `try` showed. It's refused if they'd now start from another rock or skin, as they may after `stop`, other orders, an earlier `do` or being spotted, or if a change to a disguise would alter them. Only `do` checks that the plan has room for them.
 - A nest has one crab in columns 2 and 3, two in 4 to 6, and three in 7 to 9. Every 10 ticks the reef is restocked to six nests and one for each player, up to 30. Every 50 the oldest moves.
 - If several octopuses have waited long enough on a nest, the one with the fewest edges showing gets it. Ties go to the longest wait, and then by name. A wait counts from the last swim, even if the nest came later.
 - Crabs are banked on reaching the den, and only banked crabs can be spent. They're gone when their player leaves, and so are that player's listings.

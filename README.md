@@ -54,7 +54,7 @@ The proofs cover calls that return, and don't rule out a panic. They stop at the
 - Each change that the helper suggests leaves fewer edges standing out, and so does each step of a `blend`, on the skin and rock that the steps before it lead to. `hint` asks about the end of the plan. That it prints the helper's answer, and how good the helper is, are only tested.
 - A sketch is never worse on its rock than the disguise that it replaces.
 - `why` is about the last sighting that added to the alarm, with the skin and rock of that moment, and its sum adds up. Drawing and naming the edges is only tested.
-- `do` plans the steps that `try` would show at that moment, and a tick that doesn't spot the octopus leaves their starting point alone. If the plan then runs undisturbed, each row of the rehearsal has that tick's step, rock and edges, and what a grouper adds to the alarm. Printing the rows is only tested.
+- `do` plans exactly the steps that `try` showed, from the rock and skin that it showed them from. It's refused only if that starting point or the orders' steps have changed, or the plan has no room, and a tick that doesn't spot the octopus leaves the starting point alone. If the plan then runs undisturbed, each row of the rehearsal has that tick's step, rock and edges, and what a grouper adds to the alarm. Printing the rows is only tested.
 
 **Crabs and trades**
 - In a tick, a player loses only the crabs that they carry, and only by being spotted. They gain only a nest that they've won.

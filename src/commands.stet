@@ -143,8 +143,14 @@ spec fn Rehearsed.is_shown_by(self, reply: Str, game: Game) -> Bool {
   reply.starts_with(rehearsal.rehearse(@start, @steps, game.reef))
 }
 
+// The same orders mean other steps from another rock, or after a change to a disguise.
 fn confirm(edit game: Game, session: Session) -> Text {
   shown = session.rehearsed else fail refusal.because("Try some orders first.")
+  if game.octopus(session.name).planned_pose() != shown.start
+      or game.steps_for(session.name, shown.orders) != shown.steps {
+    fail refusal.because("Things have changed since that rehearsal. Again: try {shown.orders}")
+  }
+
   order(edit game, session.name, shown.orders)
 }
 

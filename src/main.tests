@@ -213,6 +213,8 @@ test "a rehearsal shows the risk at each tick, and plans nothing until it's conf
       """
     expect send("ann", "plan") == "You have nothing planned.\n"
     expect send("ann", "do") == "Planned 3 steps.\n"
+    expect send("ann", "do")
+      == "! Things have changed since that rehearsal. Again: try paint 1 all chalk; go e; paint 2 b2:e5 coral|slate\n"
   })
 }
 
