@@ -79,6 +79,18 @@ test "a shutdown says goodbye, and doesn't wait for an idle player" with scenari
   })
 }
 
+test "a player who is partway through a line that's too long gets their wardrobe at a shutdown"
+    with scenarios {
+  with_server(() => {
+    join("ann")
+    _ = send("ann", "design mine 1 all moss")
+    _ = write_bytes("ann", "x".repeat(600), 1s)
+    send_sigterm()
+    wait(5s)
+    expect receive("ann") == "{keepsake}! The reef is closing.\n"
+  })
+}
+
 test "color codes are sent only to a player who asks for them" with scenarios {
   with_server(() => {
     join("ann")
