@@ -91,6 +91,29 @@ test "a player who is partway through a line that's too long gets their wardrobe
   })
 }
 
+type LineSize = Int where 0 <= it <= 2000
+
+test "whatever a player has sent, they're sent away with their wardrobe" (
+  finished: LineSize,
+  unfinished: LineSize,
+  is_shutdown: Bool,
+) with scenarios {
+  with_server(() => {
+    join("ann")
+    _ = send("ann", "design mine 1 all moss")
+
+    // A line of any size gets one reply, and takes nothing from the next.
+    reply = if finished + 4 > 512 { "! That line is too long.\n" } else { "You keep still.\n" }
+    expect send("ann", "{" ".repeat(finished)}stop\nplan") == "{reply}You have nothing planned.\n"
+
+    _ = write_bytes("ann", "x".repeat(unfinished), 1s)
+    if is_shutdown { send_sigterm() }
+    wait(if is_shutdown { 5s } else { 61m })
+    goodbye = if is_shutdown { "The reef is closing" } else { "You were silent for too long" }
+    expect receive("ann") == "{keepsake}! {goodbye}.\n"
+  })
+}
+
 test "color codes are sent only to a player who asks for them" with scenarios {
   with_server(() => {
     join("ann")
