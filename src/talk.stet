@@ -82,9 +82,18 @@ fn next_line(edit connection: listener.Connection, name: Name) -> List<u8>? {
     news_added,
     () => shared_state.read(Shared, game => game.has_news(name)),
   ) catch :too_long {
-    connection.skip_line()
+    skip_long_line(edit connection)
     connection.send(too_long)
     none
+  }
+}
+
+// If the connection's own skip_line is interrupted, nothing more can be sent, not even a farewell.
+fn skip_long_line(edit connection: listener.Connection) {
+  loop {
+    connection.skip(max_line_size)
+    _ = connection.read_line(max_line_size) catch :too_long { continue }
+    return
   }
 }
 
