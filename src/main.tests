@@ -40,6 +40,16 @@ test "of those who ask for a name at once, one gets it" with scenarios {
   })
 }
 
+test "blank lines don't give a client more than a minute to give a name" with scenarios {
+  with_server(() => {
+    _ = send("lurker", "")
+    wait(50s)
+    _ = send("lurker", "")
+    wait(15s)
+    expect write_bytes("lurker", "", 1s).is_closed()
+  })
+}
+
 test "a mistyped command doesn't end the game" with scenarios {
   with_server(() => {
     join("ann")
