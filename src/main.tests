@@ -50,6 +50,42 @@ test "blank lines don't give a client more than a minute to give a name" with sc
   })
 }
 
+fn wait_until(at: Int) { wait(Duration.from_ms(max(at - checkpoint().at, 0))) }
+
+type Second = Int where 0 <= it <= 55
+type Noise = blank | bad_name | half_a_line
+type Noises = List<(Second, Noise)> where it.size <= 5
+
+test "whatever a client sends first, it has a minute to give a name, and no more" (
+  noises: Noises,
+  is_in_time: Bool,
+) with scenarios {
+  with_server(() => {
+    start = checkpoint().at
+    _ = receive("ann")
+    for (second, noise) in noises.sorted_by(it => it.0) {
+      wait_until(start + 1000 * second)
+      bytes = match noise {
+        :blank => "\n"
+        :bad_name => "?\n"
+        :half_a_line => "?"
+      }
+
+      _ = write_bytes("ann", bytes, 100ms)
+    }
+
+    if is_in_time {
+      wait_until(start + 58s.ms())
+      expect send("ann", "\nann").contains("Welcome, ann.")
+      wait(2m)
+      expect send("ann", "plan") == "You have nothing planned.\n"
+    } else {
+      wait_until(start + 61s.ms())
+      expect write_bytes("ann", "", 100ms).is_closed()
+    }
+  })
+}
+
 test "a mistyped command doesn't end the game" with scenarios {
   with_server(() => {
     join("ann")
