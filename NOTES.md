@@ -29,4 +29,4 @@ The in-game `rules` and `help` (src/help.stet) give the numbers for sight, alarm
 - `save`, `design` and `sketch` change a disguise of the same name. `buy` refuses to.
 - Input is read as lower case. A name is 1 to 16 letters, digits or dashes, and is anyone's once its player has left.
 - The limits are 200 players, 512 bytes in a line, 60 steps in a plan, and 50 disguises and 5 listings each. At most five arrivals, departures and listings are announced in a tick.
-- A client has a minute to give a name. A player who is silent for an hour is sent away. Then, and at a shutdown, they're sent their wardrobe, but a dropped connection loses it.
+- A client has a minute in all to give a name, and is sent away if it sends too long a line for one. A player who is silent for an hour is sent away. Then, and at a shutdown, they're sent their wardrobe, but a dropped connection loses it.

@@ -81,7 +81,8 @@ test "whatever a client sends first, it has a minute to give a name, and no more
       expect send("ann", "plan") == "You have nothing planned.\n"
     } else {
       wait_until(start + 61s.ms())
-      expect write_bytes("ann", "", 100ms).is_closed()
+      last = write_bytes("ann", "", 100ms)
+      expect last.is_closed() and last.bytes().ends_with("! You took too long to give a name.\n")
     }
   })
 }

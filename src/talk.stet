@@ -11,6 +11,7 @@ import ./views
 
 const max_players = 200
 const max_line_size = 512
+const time_to_give_name = 1m  // in all, however many tries it takes
 const too_long = "! That line is too long.\n"
 const news_added = tasks.Notify.new()
 
@@ -49,7 +50,10 @@ pub fn handle_connection(edit connection: listener.Connection) {
   claim never uses game.Game.leave except [leave]
 
   connection.send("A Few Patches of Skin\n")
-  seat = take_seat(edit connection)
+  seat = tasks.limit_waits(time_to_give_name, () => take_seat(edit connection)) catch :idle {
+    return connection.send("! You took too long to give a name.\n")
+  }
+
   connection.send(help.welcome(seat.name))
   connection.idle_timeout = 1h
 
