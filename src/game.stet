@@ -70,7 +70,12 @@ pub fn Game.join(edit self, name: Name) {
   // A newcomer starts bare in the den, with no crabs.
   claim succeeds == not (old @players).has(name)
   claim if succeeds {
-    @players.get(name) is some(it) and it.octopus == Octopus() and it.last_sighting is none
+    @players.get(name) is some(it)
+      and it.octopus == Octopus()
+      and it.octopus.pose.place == places.den
+      and it.octopus.pose.skin.slots.all(slot => slot is none)
+      and it.octopus.carried + it.octopus.banked == 0
+      and it.last_sighting is none
   }
 
   claim @spares_all_but(name, old self)

@@ -15,6 +15,9 @@ data Options is cli.Cli {
   tick: Tick = 2s,      // how long a tick lasts
 }
 
+// Only the clock brings on a tick, and nothing that a connection does, even as it ends.
+claim never uses game.Game.tick except [talk.keep_time]
+
 // The exit code is 2 for a bad option, and 1 for any other failure.
 fn main() {
   system.private_file_modes()

@@ -141,15 +141,24 @@ pub spec fn Game.has_savings_of(self, before: Game) -> Bool {
   every name: Name { @banked_by(name) == before.banked_by(name) }
 }
 
-// The only crabs that have moved are a listing's price, from this buyer to its seller.
+// The only crabs that have moved are a listing's price, from this buyer to its seller, and the
+// buyer has gained a copy of its disguise.
 pub spec fn Game.has_sold(self, number: Int, buyer: Name, before: Game) -> Bool {
   opaque
 
-  before.listings.get(number) is some(sold) and every name: Name {
-    earned = if name == sold.seller { sold.price } else { 0 }
-    spent = if name == buyer { sold.price } else { 0 }
-    @banked_by(name) == before.banked_by(name) + earned - spent
-  }
+  before.listings.get(number) is some(sold)
+    and (any label: Name {
+      before.disguise_of(buyer, label) is none and @disguise_of(buyer, label) == sold.disguise
+    })
+    and every name: Name {
+      earned = if name == sold.seller { sold.price } else { 0 }
+      spent = if name == buyer { sold.price } else { 0 }
+      @banked_by(name) == before.banked_by(name) + earned - spent
+    }
+}
+
+spec fn Game.disguise_of(self, name: Name, label: Name) -> Skin? {
+  (try @players.get(name)).wardrobe.disguises.get(label)
 }
 
 spec fn Game.banked_by(self, name: Name) -> Int { @players.get(name)?.octopus.banked else 0 }
