@@ -45,3 +45,7 @@ pub fn grid(cells: Rock, ink: Ink) -> List<Text> {
 }
 
 pub fn page(lines: [Text]) -> Text { lines.map(line => "{line.trim_end()}\n").join("") }
+
+test "no two colors look alike, or like weed" (ink: Ink) {
+  expect Set.of(Color.all.map(color => swatch(color, ink)) + [swatch(none, ink)]).size == 8
+}

@@ -88,6 +88,39 @@ test "between equal disguises, a crab goes to the first name, whoever joined fir
   expect ["ann", "bo", "cy"].map(name => game.octopus(name).carried) == [1, 0, 0]
 }
 
+test "nests keep coming to an octopus that stays put, and it catches each of them once" {
+  var game = game_with(["ann"]), nests = copy game.nests, caught = 0
+  _ = game.order("ann", "{dress_for_23}; wait {each(17, 18)}; go 23")
+  for _ in 0..3000 {
+    game.tick()
+    me = game.octopus("ann")
+    if me.pose.place == 23 and me.still_ticks >= 5 { caught += nests.raid(23) }
+    nests.restock(game.now, 1)
+    expect game.nests.rocks == nests.rocks and me.carried == caught
+  }
+
+  expect caught > 1
+}
+
+test "a player is told when a grouper comes in sight, and when the last one has gone" {
+  var game = game_with(["ann"]), was_watched = false, all_clears = 0
+  _ = game.order("ann", "{dress_for_23}; {sneak_to_23}")
+  for _ in 0..200 {
+    game.tick()
+    heard = game.take_news("ann")
+    is_watched = groupers.watcher(game.octopus("ann").pose.place, game.now) is not none
+    expect heard.contains("No grouper can see you now.") == (was_watched and not is_watched)
+    if not heard.contains("eyes you") {
+      expect heard.contains("and hasn't noticed you.") == (is_watched and not was_watched)
+    }
+
+    if was_watched and not is_watched { all_clears += 1 }
+    was_watched = is_watched
+  }
+
+  expect all_clears >= 3
+}
+
 const mossy: Skin = notation.parse_skin("1 all moss")
 
 // Ann has listed her disguise for two crabs, as number 1, and Bo has three crabs.
