@@ -4,6 +4,9 @@
 - **Should anything outlast a connection?** The spec has no accounts and no saving, so nothing does. To soften that, the same seed always grows the same reef, and a wardrobe prints as lines that can be pasted back in.
 - **Is changing a patch "movement"?** Taken as no. Otherwise the change that completes a perfect match could get an octopus spotted.
 - **What is "worse" for the helper?** Taken as more edges that stand out, which is what a fish goes by. A suggestion may get more cells wrong and still be better.
+- **Should the wait for a crab start when its nest appears?** Taken as no: it counts from the last swim. So a perfect match that never moves catches each nest on its rock a tick after it appears, before anyone else could get there. The alternative is five ticks from whichever came later.
+- **Is the helper's "current match" the one at the end of the plan?** Taken as yes, since that's when a hint would take effect, and the hint says so. It may suit the present rock worse. The alternative is to give no hint while there's a plan.
+- **Should one client be able to crowd out the others?** Nothing stops it from taking many of the 200 places under different names, or from using up each tick's five announcements by rejoining. The alternative is a quota for each address, which would also hit players who share one.
 
 ## Rules that must always hold
 1. If I keep still and match my rock perfectly, I'm never spotted.
@@ -22,8 +25,8 @@ The in-game `rules` and `help` (src/help.stet) give the numbers for sight, alarm
 - Being spotted also drops your plan and clears your alarm. Your skin stays as it was.
 - New orders go after those already planned, and `hint`, `blend` and `try` start from there. A line that's refused plans nothing.
 - `do` plans the steps that the last `try` showed. It's refused if they'd now start from another rock or skin, as they may after `stop`, other orders, an earlier `do` or being spotted, or if a change to a disguise would alter them. Only `do` checks that the plan has room for them.
-- A nest has one crab in columns 2 and 3, two in 4 to 6, and three in 7 to 9. Every 10 ticks the reef is restocked to six nests and one for each player, up to 30. Every 50 the oldest moves.
-- If several octopuses have waited long enough on a nest, the one with the fewest edges showing gets it. Ties go to the longest wait, and then by name. A wait counts from the last swim, even if the nest came later.
+- A nest has one crab in columns 2 and 3, two in 4 to 6, and three in 7 to 9. Every 10 ticks the reef is restocked to six nests and one for each player, up to 30. Every 50 the oldest is taken away first. A new nest can appear on any rock from column 2 on, even one that was just emptied.
+- If several octopuses have waited long enough on a nest, the one with the fewest edges showing gets it. Ties go to the longest wait, and then by name.
 - Crabs are banked on reaching the den, and only banked crabs can be spent. They're gone when their player leaves, and so are that player's listings.
 - A listing is a copy, which any number of players can buy. Buyers see how well it matches, but not its patches. A price of 0 makes it a gift, and the seller isn't told who takes it.
 - `save`, `design` and `sketch` change a disguise of the same name. `buy` refuses to.

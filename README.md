@@ -51,14 +51,14 @@ The proofs cover calls that return, and don't rule out a panic. They stop at the
 - Nor does a line change another player's plan, disguises or listings, or take any of their crabs.
 
 **The helper, `why` and `try`**
-- Each change that the helper suggests leaves fewer edges standing out, and so does each step of a `blend`, on the skin and rock that the steps before it lead to. `hint` asks about the end of the plan. That it prints the helper's answer, and how good the helper is, are only tested.
+- Each change that the helper suggests leaves fewer edges standing out, and so does each step of a `blend`, on the skin and rock that the steps before it lead to. `hint` asks about the end of the plan. That it prints the helper's answer, that a blend's steps reach the plan unchanged, and how good the helper is, are only tested.
 - A sketch is never worse on its rock than the disguise that it replaces.
 - `why` is about the last sighting that added to the alarm, with the skin and rock of that moment, and its sum adds up. Drawing and naming the edges is only tested.
 - `do` plans exactly the steps that `try` showed, from the rock and skin that it showed them from. It's refused only if that starting point or the orders' steps have changed, or the plan has no room, and a tick that doesn't spot the octopus leaves the starting point alone. If the plan then runs undisturbed, each row of the rehearsal has that tick's step, rock and edges, and what a grouper adds to the alarm. Printing the rows is only tested.
 
 **Crabs and trades**
-- In a tick, a player loses only the crabs that they carry, and only by being spotted. They gain only a nest that they've won.
-- If anyone has waited long enough on a nest, it's emptied, and exactly one of them gets all its crabs: the best disguised, with ties going to the longest wait and then by name. Where nests appear, and their sizes, are only tested.
+- A newcomer has no crabs. In a tick, a player loses only the crabs that they carry, and only by being spotted. They gain only a nest that they've won.
+- If anyone has waited long enough on a nest, it's emptied, and exactly one of them gets all its crabs: the best disguised, with ties going to the longest wait and then by name. The size of a nest is only tested, and so are the nests that are left after every tenth tick, which ends with a restocking.
 - A listing holds the disguise and price that were offered, and its number never comes to mean anything else. It can be withdrawn only by its seller, and leaves with them.
 - A purchase goes through exactly when the listing is someone else's, and the buyer has the banked crabs, room in their wardrobe and an unused name for it. The buyer gets the listed disguise and loses none, the seller gets the listed price from the buyer, and nobody else is touched. Whatever a player types, crabs move only in that way, from them to a seller. What `market` prints is only tested.
 
