@@ -1,12 +1,8 @@
 # Notes
 
 ## Open questions
-- **Should anything outlast a connection?** The spec has no accounts and no saving, so nothing does. To soften that, the same seed always grows the same reef, and a wardrobe prints as lines that can be pasted back in.
-- **Is changing a patch "movement"?** Taken as no. Otherwise the change that completes a perfect match could get an octopus spotted.
-- **What is "worse" for the helper?** Taken as more edges that stand out, which is what a fish goes by. A suggestion may get more cells wrong and still be better.
-- **Should the wait for a crab start when its nest appears?** Taken as no: it counts from the last swim. So a perfect match that never moves catches each nest on its rock a tick after it appears, before anyone else could get there. The alternative is five ticks from whichever came later.
-- **Is the helper's "current match" the one at the end of the plan?** Taken as yes, since that's when a hint would take effect, and the hint says so. It may suit the present rock worse. The alternative is to give no hint while there's a plan.
-- **Should one client be able to crowd out the others?** Nothing stops it from taking many of the 200 places under different names, or from using up each tick's five announcements by rejoining. The alternative is a quota for each address, which would also hit players who share one.
+- **Is a plan that's spotted on its very last step spotted "before it's finished"?** Taken as yes, so it gets the warning.
+- **Does a `try` that's refused as unsafe also give a verdict?** Taken as no: it shows the rows and then the refusal. A verdict on lurks of zero could name another rock than the refusal does.
 
 ## Rules that must always hold
 1. If I keep still and match my rock perfectly, I'm never spotted.
@@ -17,19 +13,31 @@
 6. In a trade I get the disguise that was listed, at the price that was listed, and no crab is made or lost.
 7. Only a tick changes my skin, my place or my alarm. No command does, mine or anyone else's.
 8. A nest's crabs go to one player, once.
-9. If nothing disturbs my plan, the ticks after `do` are as `try` showed.
+9. If nothing disturbs my plan, the ticks after `do` are as `try` showed, apart from the lengths of lurks and the forecast, which depend on when I type it.
+10. If `do` follows `try` with no tick or order between, the lurks' lengths are the same, and the rows' forecast comes true unless I `stop`.
+11. Once a line with a `lurk` is planned, I'm not spotted through its last step, unless I `stop`, whatever other players do.
+12. A line is refused as unsafe only if no lengths that fit would be safe.
 
 ## Other rules
 The in-game `rules` and `help` (src/help.stet) give the numbers for sight, alarm and crabs, and the commands.
 - Only the nearest grouper counts, and a tie goes to Mabel and then Bruno. Groupers move one rock every four ticks on fixed rounds, and never give chase.
+- Changing a patch isn't movement.
 - Being spotted also drops your plan and clears your alarm. Your skin stays as it was.
 - New orders go after those already planned, and `hint`, `blend` and `try` start from there. A line that's refused plans nothing.
-- `do` plans the steps that the last `try` showed. It's refused if they'd now start from another rock or skin, as they may after `stop`, other orders, an earlier `do` or being spotted, or if a change to a disguise would alter them. Only `do` checks that the plan has room for them.
+- For the helper, "worse" means more edges that stand out, even with fewer cells wrong. Its "current match" is the one at the end of the plan, so a hint may suit the present rock worse.
+- `try` forecasts each row's watcher and alarm as if the orders were planned now, up to the row that's spotted. Its verdict counts ticks from now, and covers the earlier plan and 60 ticks of keeping still afterward.
+- Whenever orders are planned, the reply warns if the plan, old steps included, gets me spotted. Without a `lurk`, they're planned anyway.
+- Each `lurk` becomes zero or more ordinary waits. Of the lengths that fit in the plan and keep me from being spotted through the line's last step, those that finish soonest are taken. Ties go to the longest first lurk, then the longest second, and so on.
+- If no lengths are safe, the refusal says that the earlier plan gets me spotted, or else names the first step that no lengths get me past, when the lurks share the room that the plan and the line's other steps leave. `try` first shows the rows with every lurk at zero. A line whose other steps don't fit is refused for that, with no rows.
+- `do` plans the steps that the last `try` showed, with the lurks where they were, and chooses their lengths afresh. It's refused if the other steps would now start from another rock or skin, as they may after `stop`, other orders, an earlier `do` or being spotted, if a change to a disguise would alter them, if the plan has no room for them, or if no lengths are safe any more.
+- `try` refuses orders that the plan has no room for. After any refused `try`, even a bare one or one that's too long, `do` has nothing to plan.
+- The wait for a crab counts from the last swim, and not from when its nest appears.
 - A nest has one crab in columns 2 and 3, two in 4 to 6, and three in 7 to 9. Every 10 ticks the reef is restocked to six nests and one for each player, up to 30. Every 50 the oldest is taken away first. A new nest can appear on any rock from column 2 on, even one that was just emptied.
 - If several octopuses have waited long enough on a nest, the one with the fewest edges showing gets it. Ties go to the longest wait, and then by name.
 - Crabs are banked on reaching the den, and only banked crabs can be spent. They're gone when their player leaves, and so are that player's listings.
 - A listing is a copy, which any number of players can buy. Buyers see how well it matches, but not its patches. A price of 0 makes it a gift, and the seller isn't told who takes it.
 - `save`, `design` and `sketch` change a disguise of the same name. `buy` refuses to.
 - Input is read as lower case. A name is 1 to 16 letters, digits or dashes, and is anyone's once its player has left.
-- The limits are 200 players, 512 bytes in a line, 60 steps in a plan, and 50 disguises and 5 listings each. At most five arrivals, departures and listings are announced in a tick.
+- The limits are 200 players, 512 bytes in a line, 60 steps in a plan, and 50 disguises and 5 listings each. At most five arrivals, departures and listings are announced in a tick. There's no quota for each address, so one client can take many places, or use up those announcements.
+- Nothing outlasts a connection, but the same seed always grows the same reef.
 - A client has a minute in all to give a name, and is sent away if it sends too long a line for one. A player who is silent for an hour is sent away. Then, and at a shutdown, they're sent their wardrobe, but a dropped connection loses it.
