@@ -23,6 +23,11 @@ pub data Session {
 // The orders that `try` was last given, and the steps that it showed for them from `start`.
 pub data Rehearsed { orders: Text, start: Pose, steps: List<Step> }
 
+// After a refused `try`, `do` mustn't plan an older rehearsal.
+pub fn Session.note_refusal(edit self, line: Str) {
+  if line.cut(';').0.words().first() == "try" { @rehearsed = none }
+}
+
 pub fn run(edit game: Game, edit session: Session, line: Str) -> Text {
   spec me = (old session).name
   claim session.name == me
@@ -134,6 +139,7 @@ fn rehearse(game: Game, edit session: Session, line: Str) -> Text {
   }
 
   steps = game.steps_for(session.name, line)
+  game.octopus(session.name).check_room(steps)
   start = game.octopus(session.name).planned_pose()
   session.rehearsed = Rehearsed { orders: line, start, steps }
   "{rehearsal.rehearse(start, steps, game.reef)}Type do to plan these orders.\n"

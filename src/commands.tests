@@ -199,3 +199,14 @@ test "every one of a long line of orders is rehearsed and planned" {
   expect run(edit game, edit session, "try {line}").lines().size == 1 + 60 + 1
   expect run(edit game, edit session, "do") == "Planned 60 steps.\n"
 }
+
+test "try refuses orders that the plan has no room for" {
+  var game = Game(1), session = Session { name: "ann" }
+  game.join("ann")
+  _ = run(edit game, edit session, "wait 59")
+  expect run(edit game, edit session, "try go e e") fails Refusal {
+    reason: "A plan can have at most 60 steps.",
+  }
+
+  expect run(edit game, edit session, "try go e").contains("go 31")
+}

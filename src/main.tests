@@ -300,6 +300,33 @@ test "a rehearsal shows the risk at each tick, and plans nothing until it's conf
   })
 }
 
+test "after any refused try, do has nothing to plan" with scenarios {
+  with_server(() => {
+    join("ann")
+    _ = send("ann", "try go 31")
+    line = each(
+      "try go w",
+      "try",
+      "try; go e",
+      "try wait 61",
+      " TRY {"wait; ".repeat(100)}",
+      "{" ".repeat(20_000)}try go e",
+    )
+    expect send("ann", line).starts_with("! ")
+    expect send("ann", "do") == "! Try some orders first.\n"
+    expect send("ann", "plan") == "You have nothing planned.\n"
+  })
+}
+
+test "a rehearsal outlasts the refusal of any other line" with scenarios {
+  with_server(() => {
+    join("ann")
+    _ = send("ann", "try go 31")
+    expect send("ann", each("go w", "t", "trying", "wait; ".repeat(100))).starts_with("! ")
+    expect send("ann", "do") == "Planned 1 step.\n"
+  })
+}
+
 // Catches the crab on rock 23, and brings it home.
 fn earn_a_crab(name: Str) {
   _ = send(name, "sketch it 23\nwear it; wait 15; go 23; wait 5; go n w w w den")

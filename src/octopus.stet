@@ -70,12 +70,18 @@ pub fn plan_too_long() -> Refusal {
   refusal.because("A plan can have at most {max_plan_size} steps.")
 }
 
+pub fn Octopus.check_room(self, steps: [Step]) {
+  claim succeeds == (@plan.size + steps.size <= 60)
+
+  if @plan.size + steps.size > max_plan_size { fail plan_too_long() }
+}
+
 pub fn Octopus.extend_plan(edit self, steps: [Step]) {
   claim succeeds == ((old @plan).size + steps.size <= 60)
   claim @plan == if succeeds { old @plan + steps } else { old @plan }
   claim identical(self, Octopus { ..old self, plan: @plan })
 
-  if @plan.size + steps.size > max_plan_size { fail plan_too_long() }
+  @check_room(steps)
   @plan.extend(steps)
 }
 

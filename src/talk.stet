@@ -74,18 +74,21 @@ fn play(edit connection: listener.Connection, seat: Seat) {
   while not session.has_quit {
     connection.send(shared_state.change(Shared, (game, _) => game.take_news(seat.name)))
     connection.mark_idle()
-    line = next_line(edit connection, seat.name) else continue
+    line = next_line(edit connection, edit session) else continue
     connection.send(answer(edit session, tidy(line)))
   }
 }
 
 // Returns none if there's news to send first, or if the line was refused.
-fn next_line(edit connection: listener.Connection, name: Name) -> List<u8>? {
+fn next_line(edit connection: listener.Connection, edit session: Session) -> List<u8>? {
   connection.read_line_or(
     max_line_size,
     news_added,
-    () => shared_state.read(Shared, game => game.has_news(name)),
+    () => shared_state.read(Shared, game => game.has_news(session.name)),
   ) catch :too_long {
+    // Only the line's start has arrived, which may be too little to tell it from a `try`.
+    start = tidy(connection.buffered())
+    session.note_refusal(if "try".starts_with(start) { "try" } else { start })
     skip_long_line(edit connection)
     connection.send(too_long)
     none
@@ -132,6 +135,7 @@ fn answer(edit session: Session, line: Str) -> Text {
     tx.wake_all(news_added)
     (text, draft)
   }) catch refusal {
+    session.note_refusal(line)
     return "! {refusal.reason}\n"
   }
 
