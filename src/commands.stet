@@ -126,7 +126,8 @@ fn parse_count(word: Str) -> Size {
 }
 
 fn order(edit game: Game, name: Name, line: Str) -> Text {
-  "Planned {game.order(name, line).with_noun("step", "steps")}.\n"
+  count = game.order(name, line)
+  "Planned {count.with_noun("step", "steps")}.\n{views.warning(game, name)}"
 }
 
 fn rehearse(game: Game, edit session: Session, line: Str) -> Text {

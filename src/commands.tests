@@ -175,11 +175,13 @@ test "a hint, typed back in, takes the match to just where it said" (worn: Skin,
   hint = run(edit game, edit session, "hint").trim_prefix("After your plan: ").trim_suffix(".\n")
   (line, promise) = hint.cut_text(" would take you from ")
   if promise is none {
-    expect run(edit game, edit session, "blend") == "Planned 0 steps.\n"
+    warning = views.warning(game, "ann")
+    expect run(edit game, edit session, "blend") == "Planned 0 steps.\n{warning}"
     return
   }
 
-  expect run(edit game, edit session, line) == "Planned 1 step.\n"
+  reply = run(edit game, edit session, line)
+  expect reply == "Planned 1 step.\n{views.warning(game, "ann")}"
   after = game.octopus("ann").planned_pose().glare(game.reef)
   expect after < before and promise == "{before.with_noun("edge", "edges")} to {after}"
 }
@@ -197,7 +199,8 @@ test "every one of a long line of orders is rehearsed and planned" {
   game.join("ann")
   line = List.filled(30, "go e; go w").join("; ")
   expect run(edit game, edit session, "try {line}").lines().size == 1 + 60 + 1
-  expect run(edit game, edit session, "do") == "Planned 60 steps.\n"
+  expect run(edit game, edit session, "do")
+    == "Planned 60 steps.\nWarning: Mabel spots you on rock 31 in 41 ticks.\n"
 }
 
 test "try refuses orders that the plan has no room for" {
@@ -209,4 +212,41 @@ test "try refuses orders that the plan has no room for" {
   }
 
   expect run(edit game, edit session, "try go e").contains("go 31")
+}
+
+// ## Forecasts
+
+type Visit { game: Game, session: Session }
+
+// A new player on seed 1, before the first tick, with two disguises.
+fn Visit.new() -> Visit {
+  var visit = Visit { game: Game(1), session: Session { name: "ann" } }
+  visit.game.join("ann")
+  _ = visit.send("design s 1 all chalk, 2 b2:e5 coral|slate")
+  _ = visit.send("design d 1 all slate, 2 b2:d5 coral, 3 f1:h3 plum, 4 a4:a6 moss, 5 b6:d6 moss")
+  visit
+}
+
+fn Visit.send(edit self, line: Str) -> Text { run(edit @game, edit @session, line) }
+
+fn Visit.pass(edit self, ticks: Int) {
+  for _ in 0..ticks { @game.tick() }
+}
+
+fn Visit.plan_size(self) -> Size { @game.octopus("ann").plan.size }
+
+test "orders that will get a player spotted are planned, with a warning" {
+  var visit = Visit()
+  expect visit.send("wear s; go 23; wait 5; go den")
+    == "Planned 15 steps.\nWarning: Mabel spots you on rock 22 in 12 ticks.\n"
+  expect visit.plan_size() == 15
+}
+
+test "a warning covers the earlier plan and the last step, but not keeping still afterward" {
+  var visit = Visit()
+  expect visit.send("go 35") == "Planned 5 steps.\n"
+  expect visit.send("go 36") == "Planned 1 step.\nWarning: Bruno spots you on rock 36 in 6 ticks.\n"
+
+  visit.pass(5)
+  expect visit.send("go 35") == "Planned 1 step.\nWarning: Bruno spots you on rock 36 in 1 tick.\n"
 }

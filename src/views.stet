@@ -1,6 +1,7 @@
 // The replies that only look at the game.
 import ./comparison
 import ./drawing { Ink }
+import ./forecast
 import ./game { Game }
 import ./groupers { Grouper }
 import ./helper
@@ -93,6 +94,12 @@ pub fn plan(game: Game, name: Name) -> Text {
   steps = game.octopus(name).plan
   if steps.is_empty() { return "You have nothing planned.\n" }
   "{steps.map(orders.step_text).join("; ")}\n"
+}
+
+// It's empty unless the player's plan will get them spotted.
+pub fn warning(game: Game, name: Name) -> Text {
+  spotting = forecast.of(game.octopus(name), [], game.reef, game.now).spotting else return ""
+  "Warning: {spotting.words()}.\n"
 }
 
 // Shows the player as they were when they last caught a grouper's eye.
