@@ -45,7 +45,7 @@ pub fn run(edit game: Game, edit session: Session, line: Str) -> Text {
   // **No surprises.** A rehearsal is only remembered as it's shown. `do` plans just those steps,
   // and only where they'll start from the same rock and skin.
   claim session.rehearsed == (old session).rehearsed
-    or (succeeds and session.rehearsed is some(it) and it.is_shown_by(result, game))
+    or (succeeds and session.rehearsed is some(it) and it.is_shown_by(result, game, me))
   claim if line == "do" and succeeds {
     (old session).rehearsed is some(shown)
       and (old game).octopus(me).planned_pose() == shown.start
@@ -133,21 +133,24 @@ fn order(edit game: Game, name: Name, line: Str) -> Text {
 fn rehearse(game: Game, edit session: Session, line: Str) -> Text {
   claim if succeeds {
     session.rehearsed is some(it)
-      and it.is_shown_by(result, game)
+      and it.is_shown_by(result, game, session.name)
       and it.orders == line
       and it.start == game.octopus(session.name).planned_pose()
       and it.steps == game.steps_for(session.name, line)
   }
 
+  me = game.octopus(session.name)
   steps = game.steps_for(session.name, line)
-  game.octopus(session.name).check_room(steps)
-  start = game.octopus(session.name).planned_pose()
-  session.rehearsed = Rehearsed { orders: line, start, steps }
-  "{rehearsal.rehearse(start, steps, game.reef)}Type do to plan these orders.\n"
+  me.check_room(steps)
+  session.rehearsed = Rehearsed { orders: line, start: me.planned_pose(), steps }
+  rehearsal.rows(me, steps, game.reef, game.now)
+    + rehearsal.verdict(me, steps, game.reef, game.now)
+    + "Type do to plan these orders.\n"
 }
 
-spec fn Rehearsed.is_shown_by(self, reply: Str, game: Game) -> Bool {
-  reply.starts_with(rehearsal.rehearse(@start, @steps, game.reef))
+spec fn Rehearsed.is_shown_by(self, reply: Str, game: Game, name: Name) -> Bool {
+  @start == game.octopus(name).planned_pose()
+    and reply.starts_with(rehearsal.rows(game.octopus(name), @steps, game.reef, game.now))
 }
 
 // The same orders mean other steps from another rock, or after a change to a disguise.

@@ -111,7 +111,7 @@ test "the ticks after do are as try showed, though it was typed during another p
     if tick < 3 { game.tick() }
   }
 
-  rows = shown[1..shown.size - 1]
+  rows = shown[2..shown.size - 2]
   expect game.octopus("ann").plan.size == rows.size
   for row in rows {
     was = copy game.octopus("ann")
@@ -120,7 +120,7 @@ test "the ticks after do are as try showed, though it was typed during another p
     expect row[6..31].trim() == orders.step_text(was.plan[0])
     expect row[31..44].words().list() == ["{pose.place}", "{pose.glare(game.reef)}"]
 
-    alarms = row[44..].words().filter_map(word => word.to_int())
+    alarms = row[44..min(row.size, 61)].words().filter_map(word => word.to_int())
     rise = if groupers.watcher(pose.place, game.now) is some(it) and not alarms.is_empty() {
       alarms[2 - it.distance]
     } else {
@@ -198,7 +198,7 @@ test "every one of a long line of orders is rehearsed and planned" {
   var game = Game(1), session = Session { name: "ann" }
   game.join("ann")
   line = List.filled(30, "go e; go w").join("; ")
-  expect run(edit game, edit session, "try {line}").lines().size == 1 + 60 + 1
+  expect run(edit game, edit session, "try {line}").lines().size == 2 + 60 + 2
   expect run(edit game, edit session, "do")
     == "Planned 60 steps.\nWarning: Mabel spots you on rock 31 in 41 ticks.\n"
 }
@@ -249,4 +249,58 @@ test "a warning covers the earlier plan and the last step, but not keeping still
 
   visit.pass(5)
   expect visit.send("go 35") == "Planned 1 step.\nWarning: Bruno spots you on rock 36 in 1 tick.\n"
+}
+
+// A rehearsal's rows, which begin with a tick's number.
+fn rows_in(reply: Str) -> List<Text> {
+  reply.lines().filter(line => line.first_bytes(4).trim().to_int() is not none).map(row => copy row)
+}
+
+// What each row has after the columns that don't depend on the time.
+fn forecasts_in(reply: Str) -> List<Text> {
+  rows_in(reply).map(row => row.pad_end(80)[61..].words().list().join(" "))
+}
+
+test "try forecasts each row up to the one that's spotted, and do plans them all" {
+  var visit = Visit()
+  reply = visit.send("try go 39")
+  expect forecasts_in(reply)
+    == ["- 0", "Mabel 2 62", "- 52", "- 42", "- 32", "Bruno 2 spotted", "", "", ""]
+  expect reply.contains("\nBruno spots you on rock 36 in 6 ticks.\n")
+  expect visit.send("do") == "Planned 9 steps.\nWarning: Bruno spots you on rock 36 in 6 ticks.\n"
+}
+
+test "a verdict says what keeping still at the end would do" {
+  var visit = Visit()
+  expect visit.send("try go 33").contains(
+    "\nYou get through, with an alarm of 52. If you then keep still, Mabel spots you 5 ticks from now.\n"
+  )
+  expect visit.send("try go 32; go den").contains("\nYou get through, with an alarm of 42.\n")
+}
+
+test "a forecast allows for the present alarm and plan, and its verdict counts from now" {
+  var visit = Visit()
+  _ = visit.send("go 34")
+  visit.pass(2)
+  reply = visit.send("try go 36")
+  expect forecasts_in(reply) == ["- 32", "Bruno 2 spotted"]
+  expect reply.contains("\nBruno spots you on rock 36 in 4 ticks.\n")
+
+  _ = visit.send("stop")
+  expect visit.send("try wait 0").contains("\nYou get through, with an alarm of 62. If you then")
+}
+
+test "no row has a forecast if the earlier plan gets the player spotted" {
+  var visit = Visit()
+  _ = visit.send("go 39")
+  reply = visit.send("try go w w")
+  expect forecasts_in(reply) == ["", ""]
+  expect reply.contains("\nBruno spots you on rock 36 in 6 ticks.\n")
+}
+
+test "the widest row fits in 80 columns" {
+  var visit = Visit()
+  reply =
+    visit.send("try paint 5 a1:h6 coral|slate; go 33; {"paint 5 a1:h5 coral-slate;".repeat(9)}")
+  expect reply.contains("spotted") and rows_in(reply).all(row => row.size <= 80)
 }

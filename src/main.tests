@@ -286,10 +286,12 @@ test "a rehearsal shows the risk at each tick, and plans nothing until it's conf
     join("ann")
     expect send("ann", "do") == "! Try some orders first.\n"
     expect send("ann", "try paint 1 all chalk; go e; paint 2 b2:e5 coral|slate") == """
-      tick  step                       rock  edges  alarm from 2, 1 or 0 rocks away
-         1  paint 1 all chalk            30     12  safe in the den
-         2  go 31                        31     28  +26  +34  +42
-         3  paint 2 b2:e5 coral|slate    31      0  unnoticed
+      tick  step                       rock  edges  alarm from 2, 1  watcher,   alarm
+                                                    or 0 rocks away  distance   after
+         1  paint 1 all chalk            30     12  safe in the den  -              0
+         2  go 31                        31     28  +26  +34  +42    -              0
+         3  paint 2 b2:e5 coral|slate    31      0  unnoticed        -              0
+      You get through, with an alarm of 0.
       Type do to plan these orders.
 
       """

@@ -1,5 +1,6 @@
 // Shows how convincing a sequence of steps would be at each tick, without taking them.
 import ./drawing
+import ./forecast { Outlook }
 import ./groupers
 import ./octopus { Octopus, Pose, Step }
 import ./orders
@@ -10,25 +11,42 @@ import ./reef { Reef }
 // 2 rocks away.
 data Row { step: Step, place: Place, glare: Size, alarms: [Int; 3] }
 
-pub fn rehearse(start: Pose, steps: [Step], reef: Reef) -> Text {
-  table_text(forecast(start, steps, reef))
+// How far past the last step a verdict looks.
+const ticks_to_linger = 60
+
+// Shows the steps as they'd go if they were added to the plan now.
+pub fn rows(me: Octopus, steps: [Step], reef: Reef, now: Size) -> Text {
+  outlooks = forecast.of(me, steps, reef, now).outlooks
+  table_text(rows_for(me.planned_pose(), steps, reef), outlooks[min(me.plan.size, outlooks.size)..])
 }
 
-fn forecast(start: Pose, steps: [Step], reef: Reef) -> List<Row> {
+pub fn verdict(me: Octopus, steps: [Step], reef: Reef, now: Size) -> Text {
+  end = me.plan.size + steps.size
+  ahead = forecast.of(me, steps + List.filled(ticks_to_linger, Step.wait), reef, now)
+  if ahead.spotting is some(it) and it.ticks <= end { return "{it.words()}.\n" }
+
+  alarm = ahead.outlooks[..end].last()?.alarm else me.alarm
+  through = "You get through, with an alarm of {alarm}."
+  spotting = ahead.spotting else return "{through}\n"
+  wait = spotting.ticks.with_noun("tick", "ticks")
+  "{through} If you then keep still, {spotting.grouper.title} spots you {wait} from now.\n"
+}
+
+fn rows_for(start: Pose, steps: [Step], reef: Reef) -> List<Row> {
   claim result.size == steps.size
   claim every at, row in result {
     row == row_for(start.after_all(steps[..at + 1]), steps[at], reef)
   }
 
-  var rows = List<Row>(), pose = start
+  var shown = List<Row>(), pose = start
   for done, step in steps {
-    invariant pose == start.after_all(steps[..done]) and rows.size == done
+    invariant pose == start.after_all(steps[..done]) and shown.size == done
 
     pose = pose.after(step)
-    rows.push(row_for(pose, step, reef))
+    shown.push(row_for(pose, step, reef))
   }
 
-  rows
+  shown
 }
 
 // `pose` is the one that the step leads to.
@@ -56,7 +74,7 @@ pub proof fn rehearsals_come_true(
   require at < steps.size, life.size == earlier.size + at + 1, life[0].plan == earlier + steps
   require every tick in 1..life.size { life[tick].carries_on_from(life[tick - 1]) }
 
-  spec row = forecast(life[0].pose.after_all(earlier), steps, reef)[at]
+  spec row = rows_for(life[0].pose.after_all(earlier), steps, reef)[at]
   spec me = life[life.size - 1]
   claim row.step == me.next_step()
     and row.place == me.next_pose().place
@@ -74,17 +92,32 @@ pub proof fn rehearsals_come_true(
   prove me.next_pose() == life[0].pose.after_all(plan[..life.size])
 }
 
-fn table_text(rows: [Row]) -> Text {
+// The outlooks stop at the row that's spotted, so there may be fewer of them.
+fn table_text(shown: [Row], outlooks: [Outlook]) -> Text {
   var lines: List<Text> = [
-    "tick  step                       rock  edges  alarm from 2, 1 or 0 rocks away",
+    "tick  step                       rock  edges  alarm from 2, 1  watcher,   alarm",
+    "                                              or 0 rocks away  distance   after",
   ]
-  for at, row in rows {
+  for at, row in shown {
+    step = orders.step_text(row.step).pad_end(25)
+    outlook = if outlooks.get(at) is some(it) { outlook_text(it) } else { "" }
     lines.push(
-      "{column(at + 1, 4)}  {orders.step_text(row.step).pad_end(25)}{column(row.place, 6)}{column(row.glare, 7)}  {risk_text(row)}"
+      "{column(at + 1, 4)}  {step}{column(row.place, 6)}{column(row.glare, 7)}  {risk_text(row).pad_end(17)}{outlook}"
     )
   }
 
   drawing.page(lines)
+}
+
+fn outlook_text(outlook: Outlook) -> Text {
+  watcher = if outlook.watcher is some(it) {
+    "{it.grouper.title.pad_end(5)} {it.distance}"
+  } else {
+    "-"
+  }
+
+  alarm = if outlook.alarm == octopus.alarm_limit { "spotted" } else { "{outlook.alarm}" }
+  watcher.pad_end(8) + alarm.pad_start(8)
 }
 
 fn risk_text(row: Row) -> Text {
