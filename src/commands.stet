@@ -5,7 +5,8 @@ import ./help
 import ./helper
 import ./names { Name }
 import ./notation
-import ./octopus { Pose, Step }
+import ./octopus { Pose }
+import ./orders { Cue }
 import ./places { Place }
 import ./refusal { Refusal }
 import ./rehearsal
@@ -20,8 +21,8 @@ pub data Session {
   has_quit: Bool = false,
 }
 
-// The orders that `try` was last given, and the steps that it showed for them from `start`.
-pub data Rehearsed { orders: Text, start: Pose, steps: List<Step> }
+// The orders that `try` was last given, and the steps and lurks that they meant from `start`.
+pub data Rehearsed { orders: Text, start: Pose, cues: List<Cue> }
 
 // After a refused `try`, `do` mustn't plan an older rehearsal.
 pub fn Session.note_refusal(edit self, line: Str) {
@@ -43,21 +44,23 @@ pub fn run(edit game: Game, edit session: Session, line: Str) -> Text {
   claim if line == "why" { succeeds and result == views.why(game, me, session.ink) }
 
   // **No surprises.** A rehearsal is only remembered as it's shown. `do` plans just those steps,
-  // and only where they'll start from the same rock and skin.
+  // with the lurks' lengths chosen afresh, and only where they'll start from the same rock and
+  // skin.
   claim session.rehearsed == (old session).rehearsed
     or (succeeds and session.rehearsed is some(it) and it.is_shown_by(result, game, me))
   claim if line == "do" and succeeds {
     (old session).rehearsed is some(shown)
       and (old game).octopus(me).planned_pose() == shown.start
-      and game.octopus(me).plan == (old game).octopus(me).plan + shown.steps
+      and (old game).schedule(me, shown.cues) returns added
+      and game.octopus(me).plan == (old game).octopus(me).plan + added.steps
   }
 
-  // It isn't refused while the rehearsal still holds and the plan has room.
+  // It isn't refused while the rehearsal still holds, the plan has room and some lengths are safe.
   claim if line == "do" and (old session).rehearsed is some(shown) {
     succeeds
       or (old game).octopus(me).planned_pose() != shown.start
-      or not ((old game).steps_for(me, shown.orders) returns steps and steps == shown.steps)
-      or (old game).octopus(me).plan.size + shown.steps.size > 60
+      or not ((old game).cues_for(me, shown.orders) returns cues and shown.has_steps_of(cues))
+      or not ((old game).schedule(me, shown.cues) returns _)
   }
 
   name = session.name
@@ -116,7 +119,7 @@ pub fn run(edit game: Game, edit session: Session, line: Str) -> Text {
     }
     ["try", _, ..] => rehearse(game, edit session, words[1..].join(" "))
     ["do"] => confirm(edit game, session)
-    else => order(edit game, name, line)
+    else => order(edit game, name, game.cues_for(name, line))
   }
 }
 
@@ -125,9 +128,11 @@ fn parse_count(word: Str) -> Size {
   fail refusal.because("That needs a whole number, from 0 to {Size.largest()}.")
 }
 
-fn order(edit game: Game, name: Name, line: Str) -> Text {
-  count = game.order(name, line)
-  "Planned {count.with_noun("step", "steps")}.\n{views.warning(game, name)}"
+fn order(edit game: Game, name: Name, cues: [Cue]) -> Text {
+  added = game.plan(name, cues)
+  "Planned {added.steps.size.with_noun("step", "steps")}.\n"
+    + added.lengths_text()
+    + views.warning(game, name)
 }
 
 fn rehearse(game: Game, edit session: Session, line: Str) -> Text {
@@ -136,32 +141,38 @@ fn rehearse(game: Game, edit session: Session, line: Str) -> Text {
       and it.is_shown_by(result, game, session.name)
       and it.orders == line
       and it.start == game.octopus(session.name).planned_pose()
-      and it.steps == game.steps_for(session.name, line)
+      and it.cues == game.cues_for(session.name, line)
   }
 
   me = game.octopus(session.name)
-  steps = game.steps_for(session.name, line)
-  me.check_room(steps)
-  session.rehearsed = Rehearsed { orders: line, start: me.planned_pose(), steps }
-  rehearsal.rows(me, steps, game.reef, game.now)
-    + rehearsal.verdict(me, steps, game.reef, game.now)
+  cues = game.cues_for(session.name, line)
+  added = game.schedule(session.name, cues)
+  session.rehearsed = Rehearsed { orders: line, start: me.planned_pose(), cues }
+  rehearsal.rows(me, added.steps, game.reef, game.now)
+    + added.lengths_text()
+    + rehearsal.verdict(me, added.steps, game.reef, game.now)
     + "Type do to plan these orders.\n"
 }
 
 spec fn Rehearsed.is_shown_by(self, reply: Str, game: Game, name: Name) -> Bool {
   @start == game.octopus(name).planned_pose()
-    and reply.starts_with(rehearsal.rows(game.octopus(name), @steps, game.reef, game.now))
+    and game.schedule(name, @cues) returns added
+    and reply.starts_with(rehearsal.rows(game.octopus(name), added.steps, game.reef, game.now))
+}
+
+fn Rehearsed.has_steps_of(self, cues: [Cue]) -> Bool {
+  orders.fixed_steps(@cues) == orders.fixed_steps(cues)
 }
 
 // The same orders mean other steps from another rock, or after a change to a disguise.
 fn confirm(edit game: Game, session: Session) -> Text {
   shown = session.rehearsed else fail refusal.because("Try some orders first.")
   if game.octopus(session.name).planned_pose() != shown.start
-      or game.steps_for(session.name, shown.orders) != shown.steps {
+      or not shown.has_steps_of(game.cues_for(session.name, shown.orders)) {
     fail refusal.because("Things have changed since that rehearsal. Again: try {shown.orders}")
   }
 
-  order(edit game, session.name, shown.orders)
+  order(edit game, session.name, shown.cues)
 }
 
 fn show(game: Game, session: Session, label: Str, place: Place) -> Text {

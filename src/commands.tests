@@ -1,6 +1,5 @@
 // Plays whole games of generated commands, through the same function as a client's lines.
 import ./groupers
-import ./orders
 import ./skin { Change }
 
 type Who = ann | bo
@@ -20,7 +19,7 @@ type Move =
   | buy(Who, Small, Label)
 
 const vocabulary: List<Text> = """
-  go paint wait wear blend try do stop plan look map hint why who design sketch save show forget
+  go paint wait lurk wear blend try do stop plan look map hint why who design sketch save show forget
   wardrobe market sell unsell buy color on ; , 0 1 5 6 31 59 den n e a all a1:h6 moss none -1
   """.words()
   .map(word => copy word)
@@ -303,4 +302,91 @@ test "the widest row fits in 80 columns" {
   reply =
     visit.send("try paint 5 a1:h6 coral|slate; go 33; {"paint 5 a1:h5 coral-slate;".repeat(9)}")
   expect reply.contains("spotted") and rows_in(reply).all(row => row.size <= 80)
+}
+
+// ## Lurks
+
+test "a lurk waits until the whole line is safe, though it may be noticed" {
+  var visit = Visit(), highest = 0
+  _ = visit.send("wear s; go 23; wait 5; go den")
+  _ = visit.send("stop")
+  expect visit.send("wear s; lurk; go 23; wait 5; go den")
+    == "Planned 19 steps.\nYou lurk for 4 ticks.\n"
+  expect visit.send("plan").contains("coral|slate; wait; wait; wait; wait; go 31;")
+  for _ in 0..19 {
+    visit.pass(1)
+    highest = max(highest, visit.game.octopus("ann").alarm)
+  }
+
+  expect highest == 82 and not visit.game.take_news("ann").contains("spots you")
+}
+
+test "a tie goes to the longest first lurk" {
+  var visit = Visit()
+  expect visit.send("try wear s; wait 3; go 23; wait 6; go den").contains("You get through")
+  expect visit.send("wear s; lurk; go 23; wait 5; lurk; go den")
+    == "Planned 19 steps.\nYou lurk for 4 and 0 ticks.\n"
+}
+
+test "a line that no lengths make safe is refused at its obstacle, and another lurk can mend it" {
+  var visit = Visit()
+  expect visit.send("wear d; lurk; go 35; wait 5; go den") fails Refusal {
+    reason: "No lurking gets you past step 17, go 33, on rock 33.",
+  }
+
+  expect visit.plan_size() == 0
+  expect visit.send("wear d; lurk; go 35; wait 5; lurk; go den")
+    == "Planned 27 steps.\nYou lurk for 3 and 4 ticks.\n"
+}
+
+test "a lurk is refused if the earlier plan gets the player spotted" {
+  var visit = Visit()
+  _ = visit.send("go 39")
+  expect visit.send(each("lurk; go den", "lurk")) fails Refusal {
+    reason: "Your earlier plan gets you spotted: Bruno spots you on rock 36 in 6 ticks.",
+  }
+
+  expect visit.plan_size() == 9
+}
+
+test "do chooses the lengths afresh" {
+  line = "wear s; lurk; go 34; wait 5; go den"
+  var visit = Visit()
+  reply = visit.send("try {line}")
+  expect rows_in(reply).size == 15 and reply.contains("\nYou lurk for 0 ticks.\n")
+  visit.pass(5)
+  expect visit.send("do") == "Planned 25 steps.\nYou lurk for 10 ticks.\n"
+
+  visit = Visit()
+  _ = visit.send("wait 5")
+  expect rows_in(visit.send("try {line}")).size == 25
+  expect visit.send(line) == "Planned 25 steps.\nYou lurk for 10 ticks.\n"
+}
+
+test "lurks get only the room that the plan and the line's other steps leave" {
+  var visit = Visit()
+  _ = visit.send("wait 5")
+  line = "wear s; lurk; go 34; wait 5; go den"
+  expect visit.send("{line}; wait 41") fails Refusal { reason: "A plan can have at most 60 steps." }
+  expect visit.send("{line}; wait 31") fails Refusal { .. }
+  expect visit.send("{line}; wait 30") == "Planned 55 steps.\nYou lurk for 10 ticks.\n"
+}
+
+test "do is refused while no lengths are safe" {
+  var visit = Visit()
+  _ = visit.send("try wear s; lurk; go 34; wait 5; go den; wait 40")
+  visit.pass(5)
+  expect visit.send("do") fails Refusal { .. }
+  expect visit.plan_size() == 0
+  visit.pass(5)
+  expect visit.send("do") == "Planned 60 steps.\nYou lurk for 5 ticks.\n"
+}
+
+test "do keeps a lurk where it was shown, if a changed disguise leaves the steps the same" {
+  var visit = Visit()
+  _ = visit.send("design half 1 all chalk")
+  _ = visit.send("try wear half; lurk; wear s; go 23; wait 5; go den")
+  _ = visit.send("design half 2 b2:e5 coral|slate")
+  _ = visit.send("do")
+  expect visit.send("plan").starts_with("paint 1 all chalk; wait; wait; wait; wait; paint 2")
 }

@@ -5,10 +5,11 @@ part hunts, market, ticks
 import shared_state { SharedState, Table, Visitor }
 import ./crabs { Nests }
 import ./groupers { Watcher }
+import ./lurks { Schedule }
 import ./names { Name }
 import ./news
-import ./octopus { Octopus, Sighting, Step }
-import ./orders
+import ./octopus { Octopus, Sighting }
+import ./orders { Cue }
 import ./places { Place }
 import ./reef { Reef }
 import ./refusal
@@ -128,26 +129,29 @@ pub fn Game.forget_disguise(edit self, name: Name, label: Name) {
 
 pub fn Game.octopus(self, name: Name) -> read Octopus { @players.at(name).octopus }
 
-// The steps that a line of orders would add to the player's plan.
-pub fn Game.steps_for(self, name: Name, line: Str) -> List<Step> {
+// What a line of orders asks for, if it comes after the player's plan.
+pub fn Game.cues_for(self, name: Name, line: Str) -> List<Cue> {
   claim before orders.expand(_, start, _, _) { start == @octopus(name).planned_pose() }
 
   orders.expand(line, @octopus(name).planned_pose(), @reef, @wardrobe(name))
 }
 
-// Adds a line of orders to the player's plan, and returns the number of steps that it took.
-pub fn Game.order(edit self, name: Name, line: Str) -> Size {
+// The steps that these cues would add to the player's plan now.
+pub fn Game.schedule(self, name: Name, cues: [Cue]) -> Schedule {
+  lurks.schedule(@octopus(name), cues, @reef, @now)
+}
+
+pub fn Game.plan(edit self, name: Name, cues: [Cue]) -> Schedule {
   // The steps go after those already planned, and a line that's refused plans nothing.
   spec earlier = (old self).octopus(name).plan
-  claim succeeds
-    == ((old self).steps_for(name, line) returns added and earlier.size + added.size <= 60)
-  claim @octopus(name).plan
-    == if succeeds { earlier + (old self).steps_for(name, line) } else { earlier }
+  claim succeeds == ((old self).schedule(name, cues) returns _)
+  claim if succeeds { result == (old self).schedule(name, cues) }
+  claim @octopus(name).plan == if succeeds { earlier + result.steps } else { earlier }
   claim @spares_all_but(name, old self) and @has_savings_of(old self)
 
-  steps = @steps_for(name, line)
-  @players.at_to_edit(name).octopus.extend_plan(steps)
-  steps.size
+  added = @schedule(name, cues)
+  @players.at_to_edit(name).octopus.extend_plan(added.steps)
+  added
 }
 
 pub fn Game.stop(edit self, name: Name) {

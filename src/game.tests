@@ -17,6 +17,8 @@ test "a player who stops reading is told that news was lost" {
   expect not game.has_news("ann")
 }
 
+fn Game.order(edit self, name: Name, line: Str) -> Schedule { @plan(name, @cues_for(name, line)) }
+
 fn Game.run(edit self, ticks: Int) {
   for _ in 0..ticks { @tick() }
 }

@@ -1,4 +1,4 @@
-// Turns a line of orders, such as `paint 1 all moss; go e e; wait 3`, into a step for each tick.
+// Turns a line of orders, such as `paint 1 all moss; go e e; wait 3`, into its steps and lurks.
 import ./helper
 import ./names
 import ./notation
@@ -9,22 +9,42 @@ import ./refusal
 import ./skin { Change, Skin, Slot }
 import ./wardrobe { Wardrobe }
 
-// The steps so far, and the pose that they lead to.
-type Route { start: ProofOnly<Pose>, pose: Pose, steps: List<Step> = [] }
-  claim @pose == @start.after_all(@steps)
-  claim every method { @start == old @start and (old @steps).is_prefix_of(@steps) }
+// A lurk becomes waits only when its line is planned, since their number depends on the time.
+pub type Cue = step(Step) | lurk
+
+pub fn Cue.each_tick(self) -> Step {
+  if self is :step(step) { step } else { :wait }
+}
+
+// The steps that are left if every lurk is zero.
+pub fn fixed_steps(cues: [Cue]) -> List<Step> {
+  cues.filter(cue => cue is not :lurk).map(cue => cue.each_tick())
+}
+
+// The cues so far, and the pose that they lead to.
+type Route { start: ProofOnly<Pose>, pose: Pose, cues: List<Cue> = [] }
+  claim @pose == pose_after(@start, @cues)
+  claim every method { @start == old @start and (old @cues).is_prefix_of(@cues) }
+
+// A lurk's length makes no difference to the pose.
+pub spec fn pose_after(start: Pose, cues: [Cue]) -> Pose {
+  last = cues.last() else return start
+  pose_after(start, cues[..cues.size - 1]).after(last.each_tick())
+}
 
 fn Route.add(edit self, step: Step) {
   claim if succeeds {
-    @steps == old @steps + [step] and @pose == (old @pose).after(step)
+    @cues == old @cues + [Cue.step(step)] and @pose == (old @pose).after(step)
   }
 
-  if @steps.size >= octopus.max_plan_size { fail octopus.plan_too_long() }
-  @steps.push(step)
+  if @cues.count(cue => cue is not :lurk) >= octopus.max_plan_size { fail octopus.plan_too_long() }
+  @cues.push(:step(step))
   @pose = @pose.after(step)
 }
 
-pub fn expand(line: Str, start: Pose, reef: Reef, disguises: Wardrobe) -> List<Step> {
+fn Route.lurk(edit self) { @cues.push(:lurk) }
+
+pub fn expand(line: Str, start: Pose, reef: Reef, disguises: Wardrobe) -> List<Cue> {
   // The helper is asked about the pose that the steps so far lead to.
   claim before Route.blend(route, on) { route.start == start and on == reef }
   claim never uses helper.suggest except [Route.blend]
@@ -45,11 +65,12 @@ pub fn expand(line: Str, start: Pose, reef: Reef, disguises: Wardrobe) -> List<S
       ["blend"] => route.blend(reef)
       ["wait"] => route.add(:wait)
       ["wait", count] => route.wait(count)
+      ["lurk"] => route.lurk()
       else => fail refusal.because("That isn't a command, or it has the wrong words. Try help.")
     }
   }
 
-  route.steps
+  route.cues
 }
 
 fn Route.go(edit self, word: Str) {
@@ -77,8 +98,8 @@ fn Route.wear(edit self, disguise: Skin, slots: [Slot]) {
 fn Route.blend(edit self, reef: Reef) {
   // **Never worse.** Each step that it adds improves the match where and when it will be taken.
   claim if succeeds {
-    every at in (old @steps).size..@steps.size {
-      is_improvement(@start.after_all(@steps[..at]), @steps[at], reef)
+    every at in (old @cues).size..@cues.size {
+      is_improvement(pose_after(@start, @cues[..at]), @cues[at], reef)
     }
   }
 
@@ -92,8 +113,8 @@ fn Route.blend(edit self, reef: Reef) {
   }
 }
 
-spec fn is_improvement(pose: Pose, step: Step, reef: Reef) -> Bool {
-  step is :paint(change)
+spec fn is_improvement(pose: Pose, cue: Cue, reef: Reef) -> Bool {
+  cue is :step(:paint(change))
     and helper.is_better(pose.skin.after(change), pose.skin, reef.rock(pose.place))
 }
 

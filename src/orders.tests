@@ -6,7 +6,7 @@ const test_reef = Reef(1)
 fn steps_for(line: Str, start: Pose = Pose {}) -> List<Step> {
   var disguises = Wardrobe()
   disguises.put("mossy", notation.parse_skin("1 all moss, 3 a1 plum"))
-  expand(line, start, test_reef, disguises)
+  fixed_steps(expand(line, start, test_reef, disguises))
 }
 
 fn expanded(line: Str) -> Text { steps_for(line).map(step_text).join("; ") }
@@ -60,6 +60,16 @@ test "wearing a disguise ends in that disguise, whatever was worn before" (
 ) {
   var disguises = Wardrobe(), pose = start
   disguises.put("it", wanted)
-  for step in expand("wear it", start, test_reef, disguises) { pose = pose.after(step) }
+  for step in fixed_steps(expand("wear it", start, test_reef, disguises)) {
+    pose = pose.after(step)
+  }
+
   expect pose.skin == wanted
+}
+
+test "a lurk takes no further words, and none of the plan's room" {
+  expect expand("lurk; go e; lurk", Pose {}, test_reef, Wardrobe())
+    == [:lurk, :step(:swim(31)), :lurk]
+  expect steps_for("lurk; wait 60; lurk").size == 60
+  expect steps_for("lurk 3") fails Refusal { .. }
 }

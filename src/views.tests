@@ -2,7 +2,7 @@ test "the map has everyone and every crab where they are" (seed: u8, ticks: u8, 
   var game = Game(seed)
   for name in ["ann", "bo"] { game.join(name) }
   for _ in 0..ticks { game.tick() }
-  _ = game.order("bo", "go {goal}")
+  _ = game.plan("bo", game.cues_for("bo", "go {goal}"))
   for _ in 0..2 { game.tick() }
 
   lines = map(game, "bo", :plain).lines()
