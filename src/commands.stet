@@ -146,7 +146,12 @@ fn rehearse(game: Game, edit session: Session, line: Str) -> Text {
 
   me = game.octopus(session.name)
   cues = game.cues_for(session.name, line)
-  added = game.schedule(session.name, cues)
+  fixed = orders.fixed_steps(cues)
+  me.check_room(fixed)
+  added = game.schedule(session.name, cues) catch unsafe {
+    fail Refusal { ..unsafe, preface: rehearsal.rows(me, fixed, game.reef, game.now) }
+  }
+
   session.rehearsed = Rehearsed { orders: line, start: me.planned_pose(), cues }
   rehearsal.rows(me, added.steps, game.reef, game.now)
     + added.lengths_text()

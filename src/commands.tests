@@ -206,8 +206,9 @@ test "try refuses orders that the plan has no room for" {
   var game = Game(1), session = Session { name: "ann" }
   game.join("ann")
   _ = run(edit game, edit session, "wait 59")
-  expect run(edit game, edit session, "try go e e") fails Refusal {
+  expect run(edit game, edit session, each("try go e e", "try lurk; go e e")) fails Refusal {
     reason: "A plan can have at most 60 steps.",
+    preface: "",
   }
 
   expect run(edit game, edit session, "try go e").contains("go 31")
@@ -332,6 +333,7 @@ test "a line that no lengths make safe is refused at its obstacle, and another l
   var visit = Visit()
   expect visit.send("wear d; lurk; go 35; wait 5; go den") fails Refusal {
     reason: "No lurking gets you past step 17, go 33, on rock 33.",
+    preface: "",
   }
 
   expect visit.plan_size() == 0
@@ -344,6 +346,7 @@ test "a lurk is refused if the earlier plan gets the player spotted" {
   _ = visit.send("go 39")
   expect visit.send(each("lurk; go den", "lurk")) fails Refusal {
     reason: "Your earlier plan gets you spotted: Bruno spots you on rock 36 in 6 ticks.",
+    preface: "",
   }
 
   expect visit.plan_size() == 9
@@ -367,7 +370,11 @@ test "lurks get only the room that the plan and the line's other steps leave" {
   var visit = Visit()
   _ = visit.send("wait 5")
   line = "wear s; lurk; go 34; wait 5; go den"
-  expect visit.send("{line}; wait 41") fails Refusal { reason: "A plan can have at most 60 steps." }
+  expect visit.send("{line}; wait 41") fails Refusal {
+    reason: "A plan can have at most 60 steps.",
+    preface: "",
+  }
+
   expect visit.send("{line}; wait 31") fails Refusal { .. }
   expect visit.send("{line}; wait 30") == "Planned 55 steps.\nYou lurk for 10 ticks.\n"
 }

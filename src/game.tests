@@ -141,7 +141,10 @@ test "a buyer gets the disguise as it was listed, for as long as the crabs last"
   game.buy("bo", 1, "mine")
   expect game.wardrobe("bo").get("mine") == mossy
   expect game.octopus("ann").banked == 2 and game.octopus("bo").banked == 1
-  expect game.buy("bo", 1, "again") fails Refusal { reason: "You haven't banked enough crabs." }
+  expect game.buy("bo", 1, "again") fails Refusal {
+    reason: "You haven't banked enough crabs.",
+    preface: "",
+  }
 }
 
 test "a seller can't swap a dearer listing in under the same number" {
@@ -160,8 +163,12 @@ test "a buyer whose wardrobe is full pays nothing" {
 
 test "listings are limited, belong to their seller, and leave with them" {
   var game = market_day()
-  expect game.unsell("bo", 1) fails Refusal { reason: "That isn't yours." }
-  expect game.buy("ann", 1, "mine") fails Refusal { reason: "That's your own listing." }
+  expect game.unsell("bo", 1) fails Refusal { reason: "That isn't yours.", preface: "" }
+  expect game.buy("ann", 1, "mine") fails Refusal {
+    reason: "That's your own listing.",
+    preface: "",
+  }
+
   for _ in 0..4 { _ = game.sell("ann", "mossy", 0) }
   expect game.sell("ann", "mossy", 0) fails Refusal { .. }
 

@@ -320,6 +320,20 @@ test "after any refused try, do has nothing to plan" with scenarios {
   })
 }
 
+test "a try that no lurking makes safe shows its rows, and is then refused" with scenarios {
+  with_server(() => {
+    join("ann")
+    (rows, _) = send("ann", "try go 39").cut_text("Bruno spots you")
+    expect rows.lines().size == 2 + 9
+    expect send("ann", "try go 31").contains("Type do")
+    expect send("ann", "try lurk; go 39")
+      == "{rows}! No lurking gets you past step 6, go 36, on rock 36.\n"
+    expect send("ann", "do") == "! Try some orders first.\n"
+    expect send("ann", "plan") == "You have nothing planned.\n"
+    expect send("ann", "lurk 3").starts_with("! ")
+  })
+}
+
 test "a rehearsal outlasts the refusal of any other line" with scenarios {
   with_server(() => {
     join("ann")

@@ -23,6 +23,7 @@ test "a printed disguise reads back the same, over any other" (disguise: Skin, o
 test "there is no sixth slot" {
   expect parse_skin("{each("0", "6", "-1", "99999999999999999999")} all moss") fails Refusal {
     reason: "A skin has only slots 1 to 5.",
+    preface: "",
   }
 }
 

@@ -17,6 +17,7 @@ expect expanded("go e n; paint 2 b2:c3 moss;; wait 2; go den")
 test "nobody swims off the reef, or wraps around it" {
   expect expanded(each("go w", "go n n n", "go s s s", "go 19 e")) fails Refusal {
     reason: "The reef ends there.",
+    preface: "",
   }
 }
 

@@ -110,7 +110,7 @@ fn take_seat(edit connection: listener.Connection) -> Seat {
     connection.mark_idle()
     line = connection.read_line(max_line_size)
     return join(tidy(line)) catch refusal {
-      connection.send("! {refusal.reason}\n")
+      connection.send(refusal.reply())
       continue
     }
   }
@@ -136,7 +136,7 @@ fn answer(edit session: Session, line: Str) -> Text {
     (text, draft)
   }) catch refusal {
     session.note_refusal(line)
-    return "! {refusal.reason}\n"
+    return refusal.reply()
   }
 
   session = next
