@@ -397,3 +397,74 @@ test "do keeps a lurk where it was shown, if a changed disguise leaves the steps
   _ = visit.send("do")
   expect visit.send("plan").starts_with("paint 1 all chalk; wait; wait; wait; wait; paint 2")
 }
+
+type Part = lurk | go(Place) | blend | pause | home
+type Parts = List<Part> where it.size <= 4
+
+fn part_text(it: Part) -> Text {
+  match it {
+    :lurk => "lurk"
+    :go(place) => "go {place - place % 10 / 2}"
+    :blend => "blend"
+    :pause => "wait 5"
+    :home => "go den"
+  }
+}
+
+test "the printed forecast comes true, and a lurk keeps its promise, whatever another player does" (
+  parts: Parts,
+  start: u8,
+  head_start: Small,
+  meddling: List<u8>,
+) {
+  var visit = Visit(), rival = Session { name: "bo" }
+  visit.game.join("bo")
+  visit.pass(start)
+  _ = visit.send("wear s; go 31")
+  visit.pass(head_start)
+
+  line = "{parts.map(part_text).join("; ")}; wait"
+  shown = visit.send("try {line}") catch _ {
+    expect visit.send(line) fails Refusal { .. }
+    expect visit.plan_size() == 3 - head_start
+    return
+  }
+
+  earlier = visit.plan_size()
+  planned = visit.send("do")
+  lengths = shown.lines().filter(it => it.starts_with("You lurk"))
+  expect planned.lines().filter(it => it.starts_with("You lurk")) == lengths
+  expect lengths.size == if parts.has(:lurk) { 1 } else { 0 }
+
+  forecasts = forecasts_in(shown)
+  expect visit.plan_size() == earlier + forecasts.size
+  for tick in 1..=visit.plan_size() {
+    if meddling.get(tick) is some(pick) {
+      _ = run(edit visit.game, edit rival, ["{line}", "stop", "go 33", "do"][pick % 4]) catch _ {
+        ""
+      }
+    }
+
+    was = copy visit.game.octopus("ann")
+    place = was.pose.after(was.plan[0]).place
+    visit.pass(1)
+    me = visit.game.players.at("ann")
+    watcher = groupers.watcher(place, visit.game.now)
+    who = if watcher is some(it) { "{it.grouper.title} {it.distance}" } else { "-" }
+    if me.last_sighting is some(seen) and seen.is_spotted {
+      expect not parts.has(:lurk)
+      expect forecasts[tick - earlier - 1] == "{who} spotted"
+      expect forecasts[tick - earlier..].all(it => it.is_empty())
+      spotting = "{seen.watcher.grouper.title} spots you on rock {place} in {tick.with_noun("tick", "ticks")}.\n"
+      expect shown.contains("\n{spotting}") and planned.ends_with("Warning: {spotting}")
+      return
+    }
+
+    if tick > earlier {
+      expect forecasts[tick - earlier - 1] == "{who} {me.octopus.alarm}"
+    }
+  }
+
+  expect shown.contains("You get through, with an alarm of {visit.game.octopus("ann").alarm}.")
+  expect not planned.contains("Warning")
+}

@@ -334,6 +334,22 @@ test "a try that no lurking makes safe shows its rows, and is then refused" with
   })
 }
 
+test "players who lurk at the same time all get home" with scenarios {
+  with_server(() => {
+    players = ["ann", "bo", "cy"]
+    for name in players { join(name) }
+    lines = "sketch it 34\ntry wear it; lurk; go 34; wait 5; lurk; go den\ndo"
+    replies = simulate(only: [], () => tasks.map(players, name => send(name, lines)))
+    expect replies.all(reply => reply.contains("Planned") and reply.count("You lurk for") == 2)
+
+    wait(10m)
+    for name in players {
+      heard = receive(name)
+      expect heard.contains("* go den (plan done)") and not heard.contains("spots you")
+    }
+  })
+}
+
 test "a rehearsal outlasts the refusal of any other line" with scenarios {
   with_server(() => {
     join("ann")
