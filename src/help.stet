@@ -29,8 +29,9 @@ pub fn commands() -> Text {
       blend                 follow the helper's hints until it has no more
       wear NAME [SLOT...]   put on a disguise, or just these slots of it, in this order
       wait [TICKS]          keep still
+      lurk                  keep still for as long as the whole line needs to get by unspotted
     Plans
-      try ORDERS, then do   rehearse some orders, and then plan them
+      try ORDERS, then do   rehearse some orders with a forecast, and then plan them
       plan, stop            list your plan, or drop it
     Disguises, which take no time to prepare
       design NAME 1 all sand, 2 a1:c3 plum     make one, or change some of its slots
@@ -56,6 +57,10 @@ pub fn rules() -> Text {
     It overlooks {groupers.tolerance(2)} edges from 2 rocks away, {groupers.tolerance(1)} from 1, and {groupers.tolerance(0)} from overhead.
     The rest add to your alarm each tick. Alarm falls by {octopus.calm_per_tick} in a tick when you aren't noticed.
     At {octopus.alarm_limit} you're spotted: you drop the crabs that you carry, and flee to the den.
+    Groupers keep to fixed rounds, so try can tell you who will spot you, where and when.
+    Put lurk anywhere in a line, as often as you like: wear it; lurk; go 34; wait 5; lurk; go den
+    Each lurk becomes waits, chosen so that you finish soonest unspotted. You may still be noticed.
+    If no waits that fit in a plan's {octopus.max_plan_size} steps are safe, the line is refused. do chooses them afresh.
     Stay on a crab's rock for {crabs.ambush_ticks} ticks to catch it. You can paint while you wait.
     The helper doesn't know about stripes, so you can do better than it does.
     A blend can get stuck on the last rock's patches. To go far, sketch each rock, and wear that.

@@ -389,6 +389,16 @@ test "a purchase that races with its withdrawal happens wholly or not at all" wi
   })
 }
 
+test "help and rules teach lurk, with an example that works" with scenarios {
+  with_server(() => {
+    join("ann")
+    expect send("ann", "help").contains("\n  lurk  ")
+    (_, rest) = send("ann", "rules").cut_text("as often as you like: ")
+    _ = send("ann", "sketch it 34")
+    expect send("ann", (rest else panic("no example")).lines()[0]).contains("You lurk for")
+  })
+}
+
 test "everything that the welcome suggests works" with scenarios {
   with_server(() => {
     (_, suggestions) = send("ann", "ann").cut_text("To get started:  ")
