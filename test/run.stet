@@ -41,12 +41,22 @@ fn main() {
   market = ask(clients[0], "market 59\nplan", "nothing planned")
   if market.count("against rock 59") != 5 * players { panic("some listings are missing") }
 
+  // Everyone at once fills a line with lurks: one that's hopeless, and one that's always safe.
+  hopeless = "try {"lurk;".repeat(97)}wait 20;go 39;wait 9"
+  homely = "{"lurk;".repeat(45)}{"wait;lurk;".repeat(28)}"
+  for client in clients { client.add("{hopeless}\n{homely}\nstop\n".bytes) }
+  for client in clients {
+    heard = hear(client, "You keep still")
+    if not heard.contains("! No lurking") { panic("a hopeless line wasn't refused") }
+    if not heard.contains("Planned 28 steps") { panic("a safe line wasn't planned") }
+  }
+
   // Everyone at once sends the line that takes the most work, the longest plan, and a dash across.
   heaviest = "try go 59;blend;go 10;blend;go 47;{"blend;".repeat(79)}"
   for client in clients { client.add("{heaviest}\nwait 60\n".bytes) }
   for client in clients { _ = hear(client, "plan done") }
   for client in clients { client.add("go 35; wait 50\n".bytes) }
-  for client in clients { _ = hear(client, "spots you") }
+  for client in clients { _ = hear(client, "spots you!") }
   for client in clients { _ = ask(client, "why", "spotted you from") }
 
   if exec.stop(server, :term, 10s) is not :exited(0) { panic("the server didn't stop cleanly") }
