@@ -36,6 +36,7 @@ pub fn run(edit game: Game, edit session: Session, line: Str) -> Text {
   // **Only in a tick.** Whatever is typed, no skin, place or alarm changes, and nor does a listing.
   claim game.is_at_rest_since(old game) and game.keeps_offers_of(old game)
   claim game.has_players_of(old game)
+  claim game.keeps_plans_of(old game) or line.words().list() is ["stop"]
 
   // **No harm to others.** And no crab is made or lost, since they move only as a listing's price.
   claim game.spares_all_but(me, old game)

@@ -1,7 +1,7 @@
 // Works out what the groupers will make of a plan. Their rounds are fixed, and no player can affect
 // another's alarm, so this is exact.
 import ./groupers { Grouper, Watcher }
-import ./octopus { Alarm, Octopus, Step }
+import ./octopus { Alarm, Octopus, Pose, Step }
 import ./places { Place }
 import ./reef { Reef }
 
@@ -19,13 +19,36 @@ pub data Forecast { outlooks: List<Outlook> = [], spotting: Spotting? = none }
 
 // Follows an octopus through its plan, and then through some `later` steps.
 pub fn of(me: Octopus, later: [Step], reef: Reef, now: Size) -> Forecast {
+  spec steps = me.plan + later
+  claim (result.spotting is none) == is_safe(me, steps, reef, now)
+  claim result.outlooks.size == (result.spotting?.ticks else steps.size) <= steps.size
+  claim every at, it in result.outlooks {
+    is_safe(me, steps[..at], reef, now) and it.is_at_end_of(me, steps[..at + 1], reef, now)
+  }
+
+  claim if result.spotting is some(it) {
+    result.outlooks.last() is some(last)
+      and last.alarm == 100
+      and last.watcher?.grouper == it.grouper
+      and it.place == me.pose.after_all(steps[..it.ticks]).place
+  }
+
   var ahead = Forecast {}, pose = me.pose, alarm = me.alarm
   for done, step in me.plan + later {
+    invariant pose == me.pose.after_all(steps[..done])
+    invariant alarm == level_after(me.pose, me.alarm, steps[..done], reef, now)
+    invariant ahead.spotting is none and ahead.outlooks.size == done
+    invariant every at, it in ahead.outlooks {
+      is_safe(me, steps[..at], reef, now) and it.is_at_end_of(me, steps[..at + 1], reef, now)
+    }
+
     pose = pose.after(step)
     watcher = groupers.watcher(pose.place, now + done + 1)
     level = alarm_after(alarm, rise(pose.glare(reef), step, watcher))
+    prove level == level_after(me.pose, me.alarm, steps[..done + 1], reef, now)
     ahead.outlooks.push(Outlook { watcher, alarm: level })
     if watcher is some(it) and level == octopus.alarm_limit {
+      proof safe_all_along(me, steps, done + 1, reef, now)
       ahead.spotting = Spotting { grouper: it.grouper, place: pose.place, ticks: done + 1 }
       return ahead
     }
@@ -42,6 +65,8 @@ pub fn rise(glare: Size, step: Step, watcher: Watcher?) -> Int {
 }
 
 pub fn alarm_after(alarm: Alarm, added: Int) -> Level {
+  claim result == next_level(alarm, added)
+
   if added > 0 {
     min(alarm + added, octopus.alarm_limit)
   } else {
@@ -51,4 +76,162 @@ pub fn alarm_after(alarm: Alarm, added: Int) -> Level {
 
 pub fn Spotting.words(self) -> Text {
   "{@grouper.title} spots you on {places.title(@place)} in {@ticks.with_noun("tick", "ticks")}"
+}
+
+// ## Terms for claims
+
+// The alarm after these steps, starting at the tick after `now`. Once it's 100, it stays there.
+pub spec fn level_after(start: Pose, level: Int, steps: [Step], reef: Reef, now: Int) -> Int {
+  last = steps.last() else return level
+  before = level_after(start, level, steps[..steps.size - 1], reef, now)
+  next_level(before, rise_at(start.after_all(steps), last, reef, now + steps.size))
+}
+
+pub spec fn next_level(level: Int, added: Int) -> Int {
+  if level >= 100 { 100 } else if added > 0 { min(level + added, 100) } else { max(level - 10, 0) }
+}
+
+// `pose` is the one that the step leads to.
+pub spec fn rise_at(pose: Pose, step: Step, reef: Reef, tick: Int) -> Int {
+  watcher = watcher_at(pose.place, tick) else return 0
+  movement = if step is :swim(_) { 20 } else { 0 }
+  max(pose.glare(reef) + movement - groupers.tolerance(watcher.distance), 0)
+}
+
+spec fn watcher_at(place: Place, tick: Int) -> Watcher? {
+  if 0 <= tick <= Size.largest() { groupers.watcher(place, tick) } else { none }
+}
+
+// It wouldn't be spotted if it took these steps from where it is now.
+pub spec fn is_safe(me: Octopus, steps: [Step], reef: Reef, now: Int) -> Bool {
+  level_after(me.pose, me.alarm, steps, reef, now) < 100
+}
+
+spec fn Outlook.is_at_end_of(self, me: Octopus, steps: [Step], reef: Reef, now: Int) -> Bool {
+  @alarm == level_after(me.pose, me.alarm, steps, reef, now)
+    and @watcher == watcher_at(me.pose.after_all(steps).place, now + steps.size)
+}
+
+// ## Proofs
+
+pub proof fn levels_join(
+  start: Pose,
+  level: Int,
+  first: [Step],
+  rest: [Step],
+  reef: Reef,
+  now: Int,
+) {
+  spec midway = level_after(start, level, first, reef, now)
+  claim level_after(start, level, first + rest, reef, now)
+    == level_after(start.after_all(first), midway, rest, reef, now + first.size)
+
+  if rest.size > 0 {
+    levels_join(start, level, first, rest[..rest.size - 1], reef, now)
+    octopus.steps_join(start, first, rest)
+    prove (first + rest)[..first.size + rest.size - 1] == first + rest[..rest.size - 1]
+  }
+}
+
+pub proof fn first_step(start: Pose, level: Int, step: Step, rest: [Step], reef: Reef, now: Int) {
+  spec next = next_level(level, rise_at(start.after(step), step, reef, now + 1))
+  claim level_after(start, level, [step] + rest, reef, now)
+    == level_after(start.after(step), next, rest, reef, now + 1)
+
+  levels_join(start, level, [step], rest, reef, now)
+}
+
+pub proof fn stays_spotted(start: Pose, level: Int, steps: [Step], reef: Reef, now: Int) {
+  claim if level >= 100 { level_after(start, level, steps, reef, now) >= 100 }
+}
+
+pub proof fn safe_all_along(me: Octopus, steps: [Step], ticks: Int, reef: Reef, now: Int) {
+  require 0 <= ticks <= steps.size
+
+  claim if is_safe(me, steps, reef, now) { is_safe(me, steps[..ticks], reef, now) }
+
+  if ticks < steps.size {
+    safe_all_along(me, steps[..steps.size - 1], ticks, reef, now)
+  }
+}
+
+// `life` is an octopus just before each tick, and `ticked` is just after. Between ticks its crabs
+// may change and its plan may grow, which is all that any command but `stop` can do to it.
+pub spec fn is_left_to_it(life: [Octopus], ticked: [Octopus], reef: Reef, now: Int) -> Bool {
+  life.size == ticked.size
+    and 0 <= now <= Size.largest() - life.size
+    and (every at in 0..life.size { ticked[at].follows(life[at], reef, now + at + 1) })
+    and every at in 1..life.size { takes_over_from(life[at], ticked[at - 1], []) }
+}
+
+// It has the other's pose and alarm, and its plan begins with the other's and then `later`.
+pub spec fn takes_over_from(me: Octopus, other: Octopus, later: [Step]) -> Bool {
+  me.pose == other.pose and me.alarm == other.alarm and (other.plan + later).is_prefix_of(me.plan)
+}
+
+// **Forecasts come true.** Once the `later` steps are planned, each outlook has that tick's
+// watcher, and either the alarm after it or that the octopus is spotted.
+pub proof fn forecasts_come_true(
+  me: Octopus,
+  later: [Step],
+  life: [Octopus],
+  ticked: [Octopus],
+  at: Size,
+  reef: Reef,
+  now: Size,
+) {
+  require at < life.size,
+    is_left_to_it(life, ticked, reef, now),
+    takes_over_from(life[0], me, later)
+
+  claim if of(me, later, reef, now).outlooks.get(at) is some(it) {
+    it.watcher == groupers.watcher(life[at].next_pose().place, now + at + 1)
+      and it.alarm == level_reached(life[at], ticked[at], reef, now + at + 1)
+  }
+
+  if at < of(me, later, reef, now).outlooks.size {
+    keeps_to_course(me, later, life, ticked, at, reef, now)
+  }
+}
+
+pub spec fn level_reached(was: Octopus, it: Octopus, reef: Reef, now: Size) -> Int {
+  if was.next_sighting(reef, now)?.is_spotted == true { 100 } else { it.alarm }
+}
+
+pub proof fn keeps_to_course(
+  me: Octopus,
+  later: [Step],
+  life: [Octopus],
+  ticked: [Octopus],
+  at: Size,
+  reef: Reef,
+  now: Size,
+) {
+  spec steps = me.plan + later
+
+  require at < life.size,
+    is_left_to_it(life, ticked, reef, now),
+    takes_over_from(life[0], me, later)
+  require at < steps.size, is_safe(me, steps[..at], reef, now)
+
+  claim steps[at..].is_prefix_of(life[at].plan)
+  claim life[at].next_pose() == me.pose.after_all(steps[..at + 1])
+  claim level_reached(life[at], ticked[at], reef, now + at + 1)
+    == level_after(me.pose, me.alarm, steps[..at + 1], reef, now)
+
+  if at > 0 {
+    safe_all_along(me, steps[..at], at - 1, reef, now)
+    keeps_to_course(me, later, life, ticked, at - 1, reef, now)
+  }
+
+  prove life[at].pose == me.pose.after_all(steps[..at])
+  prove life[at].alarm == level_after(me.pose, me.alarm, steps[..at], reef, now)
+  one_tick(life[at], ticked[at], reef, now + at + 1)
+}
+
+proof fn one_tick(was: Octopus, it: Octopus, reef: Reef, now: Size) {
+  require it.follows(was, reef, now)
+
+  claim level_reached(was, it, reef, now)
+    == next_level(was.alarm, rise_at(was.next_pose(), was.next_step(), reef, now))
 }

@@ -54,6 +54,9 @@ pub type Game {
   // **Only in a tick.** Nothing else changes a skin, a place, an alarm or what `why` shows.
   claim every pub method except [tick] { @is_at_rest_since(old self) }
 
+  // **Plans stand.** Only a tick or `stop` takes a step out of anyone's plan.
+  claim every pub method except [tick, stop] { @keeps_plans_of(old self) }
+
   claim every pub method except [join, leave] { @has_players_of(old self) }
 
 pub fn Game.new(seed: Int) -> Game { Game { reef: Reef(seed), nests: Nests(seed) } }
@@ -194,6 +197,16 @@ pub spec fn Game.has_players_of(self, before: Game) -> Bool {
   opaque
 
   every name: Name { @players.has(name) == before.players.has(name) }
+}
+
+pub spec fn Game.keeps_plans_of(self, before: Game) -> Bool {
+  opaque
+
+  every name: Name {
+    if before.players.get(name) is some(was) and @players.get(name) is some(it) {
+      was.octopus.plan.is_prefix_of(it.octopus.plan)
+    }
+  }
 }
 
 // Nobody has come or gone, and this holds of each player as they were and as they are.

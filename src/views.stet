@@ -98,6 +98,9 @@ pub fn plan(game: Game, name: Name) -> Text {
 
 // It's empty unless the player's plan will get them spotted.
 pub fn warning(game: Game, name: Name) -> Text {
+  claim result.is_empty()
+    == forecast.is_safe(game.octopus(name), game.octopus(name).plan, game.reef, game.now)
+
   spotting = forecast.of(game.octopus(name), [], game.reef, game.now).spotting else return ""
   "Warning: {spotting.words()}.\n"
 }
