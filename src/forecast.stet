@@ -37,7 +37,6 @@ pub fn of(me: Octopus, later: [Step], reef: Reef, now: Size) -> Forecast {
   for done, step in me.plan + later {
     invariant pose == me.pose.after_all(steps[..done])
     invariant alarm == level_after(me.pose, me.alarm, steps[..done], reef, now)
-    invariant ahead.spotting is none and ahead.outlooks.size == done
     invariant every at, it in ahead.outlooks {
       is_safe(me, steps[..at], reef, now) and it.is_at_end_of(me, steps[..at + 1], reef, now)
     }
@@ -129,7 +128,6 @@ pub proof fn levels_join(
   if rest.size > 0 {
     levels_join(start, level, first, rest[..rest.size - 1], reef, now)
     octopus.steps_join(start, first, rest)
-    prove (first + rest)[..first.size + rest.size - 1] == first + rest[..rest.size - 1]
   }
 }
 
@@ -139,10 +137,6 @@ pub proof fn first_step(start: Pose, level: Int, step: Step, rest: [Step], reef:
     == level_after(start.after(step), next, rest, reef, now + 1)
 
   levels_join(start, level, [step], rest, reef, now)
-}
-
-pub proof fn stays_spotted(start: Pose, level: Int, steps: [Step], reef: Reef, now: Int) {
-  claim if level >= 100 { level_after(start, level, steps, reef, now) >= 100 }
 }
 
 pub proof fn safe_all_along(me: Octopus, steps: [Step], ticks: Int, reef: Reef, now: Int) {
@@ -219,13 +213,8 @@ pub proof fn keeps_to_course(
   claim level_reached(life[at], ticked[at], reef, now + at + 1)
     == level_after(me.pose, me.alarm, steps[..at + 1], reef, now)
 
-  if at > 0 {
-    safe_all_along(me, steps[..at], at - 1, reef, now)
-    keeps_to_course(me, later, life, ticked, at - 1, reef, now)
-  }
+  if at > 0 { keeps_to_course(me, later, life, ticked, at - 1, reef, now) }
 
-  prove life[at].pose == me.pose.after_all(steps[..at])
-  prove life[at].alarm == level_after(me.pose, me.alarm, steps[..at], reef, now)
   one_tick(life[at], ticked[at], reef, now + at + 1)
 }
 

@@ -52,7 +52,6 @@ pub fn schedule(me: Octopus, cues: [Cue], reef: Reef, now: Size) -> Schedule {
   alarm = earlier.outlooks.last()?.alarm else me.alarm
   room = octopus.max_plan_size - me.plan.size - fixed.size
   legs = legs_for(cues, me.planned_pose(), reef, now + me.plan.size)
-  prove alarm == forecast.level_after(me.pose, me.alarm, me.plan, reef, now)
   prove every other: List<Size> {
     is_safe_choice(me, cues, other, reef, now)
       == (other.sum() <= room and timing.gets_through(legs, other, 0, alarm))
@@ -76,7 +75,6 @@ fn legs_for(cues: [Cue], start: Pose, reef: Reef, now: Size) -> List<Leg> {
   for done, cue in cues {
     invariant pose == orders.pose_after(start, cues[..done]) and legs.size == done
     invariant before == now + step_count(cues[..done])
-    invariant every at in 0..done { is_leg_at(legs[at], cues, at, start, reef, now) }
 
     pose = pose.after(cue.each_tick())
     legs.push(leg_for(cue, pose, reef, before))
@@ -93,7 +91,6 @@ fn leg_for(cue: Cue, pose: Pose, reef: Reef, now: Size) -> Leg {
   glare = pose.glare(reef)
   var leg = Leg { is_lurk: cue is :lurk, rises: [0; octopus.max_plan_size + 1] }
   for waited in 0..octopus.max_plan_size + 1 {
-    invariant leg.is_lurk == (cue is :lurk)
     invariant every done in 0..waited {
       leg.rises[done] == forecast.rise_at(pose, cue.each_tick(), reef, now + done + 1)
     }
@@ -224,7 +221,6 @@ pub proof fn lurkers_are_not_spotted(
   if schedule(me, cues, reef, now) returns added
       and forecast.takes_over_from(life[0], me, added.steps)
       and at < me.plan.size + added.steps.size {
-    forecast.safe_all_along(me, me.plan + added.steps, at, reef, now)
     forecast.safe_all_along(me, me.plan + added.steps, at + 1, reef, now)
     forecast.keeps_to_course(me, added.steps, life, ticked, at, reef, now)
   }
@@ -286,15 +282,7 @@ proof fn legs_tell_the_rest(
     == (lengths.size == lurk_count(cues[at..])
       and forecast.level_after(pose, alarm, spelled_out(cues[at..], lengths), reef, tick) < 100)
 
-  forecast.stays_spotted(pose, alarm, spelled_out(cues[at..], lengths), reef, tick)
   if at < cues.size {
-    prove is_leg_at(legs[at], cues, at, start, reef, now)
-    prove cues[at..][1..] == cues[at + 1..] and legs[at..][1..] == legs[at + 1..]
-    prove orders.pose_after(start, cues[..at + 1]) == pose.after(cues[at].each_tick())
-    prove step_count(cues[..at + 1])
-      == step_count(cues[..at]) + if cues[at] is :lurk { 0 } else { 1 }
-    prove lurk_count(cues[at..])
-      == lurk_count(cues[at + 1..]) + if cues[at] is :lurk { 1 } else { 0 }
     prove legs[at].is_lurk == (cues[at] is :lurk)
       and legs[at].rises[waited]
         == forecast.rise_at(pose.after(cues[at].each_tick()), cues[at].each_tick(), reef, tick + 1)
@@ -304,11 +292,9 @@ proof fn legs_tell_the_rest(
       forecast.first_step(pose, alarm, step, spelled_out(cues[at + 1..], lengths), reef, tick)
     } else if lengths.first() == 0 {
       legs_tell_the_rest(cues, legs, at + 1, lengths[1..], waited, alarm, start, reef, now)
-      prove spelled_out(cues[at..], lengths) == spelled_out(cues[at + 1..], lengths[1..])
     } else if lengths.size > 0 {
       shorter = lengths.with_item_at(0, lengths[0] - 1)
       legs_tell_the_rest(cues, legs, at, shorter, waited + 1, next, start, reef, now)
-      prove shorter[1..] == lengths[1..]
       prove spelled_out(cues[at..], lengths) == [Step.wait] + spelled_out(cues[at..], shorter)
       forecast.first_step(pose, alarm, :wait, spelled_out(cues[at..], shorter), reef, tick)
     }

@@ -31,6 +31,7 @@ pub fn choose(legs: [Leg], alarm: Alarm, room: Waits) -> List<Size>? {
   }
 
   for budget in 0..room + 1 {
+    // Nothing quicker was safe, so whatever fits this budget uses all of it.
     invariant every other: List<Size> {
       other.sum() >= budget or not gets_through(legs, other, 0, alarm)
     }
@@ -63,16 +64,7 @@ fn ceilings(legs: [Leg], budget: Waits) -> List<Ceilings> {
 
   at_the_end: Ceilings = [octopus.alarm_limit - 1; octopus.max_plan_size + 1]
   var table = List.filled(legs.size + 1, at_the_end)
-  for at, leg in reverse legs {
-    invariant table.size == legs.size + 1
-    invariant table[legs.size] == at_the_end
-    invariant every done in at..legs.size {
-      is_row(table[done], legs[done], table[done + 1], budget)
-    }
-
-    table[at] = ceilings_before(leg, table[at + 1], budget)
-  }
-
+  for at, leg in reverse legs { table[at] = ceilings_before(leg, table[at + 1], budget) }
   table
 }
 
@@ -81,7 +73,6 @@ fn ceilings_before(leg: Leg, after: Ceilings, budget: Waits) -> Ceilings {
 
   var row = after
   for waited in reverse 0..budget + 1 {
-    invariant every done in waited..budget + 1 { is_worked_out(row, leg, after, done, budget) }
     invariant every left in 0..waited { row[left] == after[left] }
 
     if not leg.is_lurk {
@@ -124,7 +115,6 @@ fn longest_first(
 
   leg = legs.first() else return []
   next = forecast.alarm_after(alarm, leg.rises[waited])
-  proof table_goes_on(table, legs, waited, budget)
   if not leg.is_lurk {
     return longest_first(legs[1..], table[1..], waited, next, budget)
   }
@@ -213,13 +203,6 @@ spec fn is_table_for(table: [Ceilings], legs: [Leg], budget: Waits) -> Bool {
 
 // ## Proofs
 
-proof fn table_goes_on(table: [Ceilings], legs: [Leg], waited: Waits, budget: Waits) {
-  require is_table_for(table, legs, budget), legs.size > 0, waited <= budget
-
-  claim is_table_for(table[1..], legs[1..], budget)
-  claim is_worked_out(table[0], legs[0], table[1], waited, budget)
-}
-
 // No lengths get through from an alarm that's over the ceiling.
 proof fn ceiling_is_highest(
   legs: [Leg],
@@ -239,7 +222,6 @@ proof fn ceiling_is_highest(
   if legs.size > 0
       and waited + lengths.sum() <= budget
       and gets_through(legs, lengths, waited, alarm) {
-    table_goes_on(table, legs, waited, budget)
     next = forecast.next_level(alarm, legs[0].rises[waited])
     if not legs[0].is_lurk {
       ceiling_is_highest(legs[1..], table[1..], lengths, waited, next, budget)
