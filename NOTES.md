@@ -14,7 +14,7 @@
 7. Only a tick changes my skin, my place or my alarm. No command does, mine or anyone else's.
 8. A nest's crabs go to one player, once.
 9. If nothing disturbs my plan, the ticks after `do` are as `try` showed, apart from the lengths of lurks and the forecast, which depend on when I type it.
-10. If `do` follows `try` with no tick or order between, the lurks' lengths are the same, and the rows' forecast comes true unless I `stop`.
+10. If `do` follows `try` with no tick or order between, the rows' forecast comes true, unless I `stop`.
 11. Once a line with a `lurk` is planned, I'm not spotted through its last step, unless I `stop`, whatever other players do.
 12. A line is refused as unsafe only if no lengths that fit would be safe.
 
@@ -28,8 +28,8 @@ The in-game `rules` and `help` (src/help.stet) give the numbers for sight, alarm
 - `try` forecasts each row's watcher and alarm as if the orders were planned now, up to the row that's spotted. Its verdict counts ticks from now, and covers the earlier plan and 60 ticks of keeping still afterward.
 - Whenever orders are planned, the reply warns if the plan, old steps included, gets me spotted. Without a `lurk`, they're planned anyway.
 - Each `lurk` becomes zero or more ordinary waits. Of the lengths that fit in the plan and keep me from being spotted through the line's last step, those that finish soonest are taken. Ties go to the longest first lurk, then the longest second, and so on.
-- If no lengths are safe, the refusal says that the earlier plan gets me spotted, or else names the first step that no lengths get me past, when the lurks share the room that the plan and the line's other steps leave. `try` first shows the rows with every lurk at zero. A line whose other steps don't fit is refused for that, with no rows.
-- `do` plans the steps that the last `try` showed, with the lurks where they were, and chooses their lengths afresh. It's refused if the other steps would now start from another rock or skin, as they may after `stop`, other orders, an earlier `do` or being spotted, if a change to a disguise would alter them, if the plan has no room for them, or if no lengths are safe any more.
+- If no lengths are safe, the refusal says that the earlier plan gets me spotted, or else names the first step that no lengths get me past, when the lurks share the room that the plan and the line's other steps leave. It gives that step's rock, and its number among the line's other steps. `try` first shows the rows with every lurk at zero. A line whose other steps don't fit is refused for that, with no rows.
+- `do` plans the steps that the last `try` showed, with the lurks where they were, and chooses their lengths afresh, so they're the same if no tick has passed and the plan is the same. It's refused if the other steps would now start from another rock or skin, as they may after `stop`, other orders, an earlier `do` or being spotted, if a change to a disguise would alter them, if the plan has no room for them, or if no lengths are safe any more.
 - `try` refuses orders that the plan has no room for. After any refused `try`, even a bare one or one that's too long, `do` has nothing to plan.
 - The wait for a crab counts from the last swim, and not from when its nest appears.
 - A nest has one crab in columns 2 and 3, two in 4 to 6, and three in 7 to 9. Every 10 ticks the reef is restocked to six nests and one for each player, up to 30. Every 50 the oldest is taken away first. A new nest can appear on any rock from column 2 on, even one that was just emptied.

@@ -18,17 +18,26 @@ Type a name, and then `rules` and `help`. `color on` is worth it if your termina
     show stripy 31
     sketch next 23
     try go 32; blend; go 33; wear next 3; go 23; wear next
+    try wear stripy; lurk; go 23; wait 5; lurk; go den
     sell stripy 2
     why
 
-`blend`, `sketch` and `hint` use the helper, which doesn't know about stripes. It needs four patches for rock 31, where `stripy` needs two. `try` shows how a sequence would look at each tick:
+`blend`, `sketch` and `hint` use the helper, which doesn't know about stripes. It needs four patches for rock 31, where `stripy` needs two. `try` shows how a sequence would look at each tick. Since the groupers' rounds are fixed, it also forecasts who will be watching and what your alarm will be, if you plan it now:
 
-    tick  step                       rock  edges  alarm from 2, 1 or 0 rocks away
-       1  go 31                        31     56  +54  +62  +70
-       2  paint 1 all chalk            31     28  +6   +14  +22
-       3  paint 2 c2:e5 slate          31     20  +0   +6   +14
-       4  paint 3 b2:b5 coral          31     10  +0   +0   +4
-       5  paint 4 d2:d5 coral          31      0  unnoticed
+    tick  step                       rock  edges  alarm from 2, 1  watcher,   alarm
+                                                  or 0 rocks away  distance   after
+       1  go 31                        31     56  +54  +62  +70    -              0
+       2  go 32                        32     64  +62  +70  +78    Mabel 2       62
+       3  go 33                        33     68  +66  +74  +82    -             52
+    You get through, with an alarm of 52. If you then keep still, Mabel spots you 5 ticks from now.
+
+Orders that will get you spotted are still planned, with a warning of who, where and when. To avoid that, put `lurk` anywhere in the line, as often as you like. Each one keeps still for as long as the whole line needs:
+
+    wear stripy; lurk; go 23; wait 5; lurk; go den
+    Planned 19 steps.
+    You lurk for 4 and 0 ticks.
+
+Lurks become ordinary waits, which count toward the plan's 60 steps and toward catching a crab. You may be noticed, but you won't be spotted before the line is done. You get the lengths that finish soonest, and a tie goes to the longest first lurk, then the second. If no lengths are safe, the line is refused, with the step that you can't get past, and another lurk just before that step may help. Ticks pass while you read a rehearsal, so `do` chooses the lengths afresh.
 
 A grouper counts edges that stand out, and `why` draws and names the ones that it last saw on you. An edge stands out:
 - between two cells, if either is the wrong color, and the skin or the rock changes color there
@@ -48,13 +57,19 @@ The proofs cover calls that return, and don't rule out a panic. They stop at the
 **Ticks and commands**
 - A tick takes each octopus through just the first step of its plan, and changes at most one of its rectangles. That ticks come at the set pace is only tested.
 - No line that a player types changes a skin, a place, an alarm or carried crabs, and a connection can't bring on a tick.
-- Nor does a line change another player's plan, disguises or listings, or take any of their crabs.
+- Nor does a line change another player's plan, disguises or listings, or take any of their crabs. No line but `stop` takes a step out of the player's own plan.
 
 **The helper, `why` and `try`**
 - Each change that the helper suggests leaves fewer edges standing out, and so does each step of a `blend`, on the skin and rock that the steps before it lead to. `hint` asks about the end of the plan. That it prints the helper's answer, that a blend's steps reach the plan unchanged, and how good the helper is, are only tested.
 - A sketch is never worse on its rock than the disguise that it replaces.
 - `why` is about the last sighting that added to the alarm, with the skin and rock of that moment, and its sum adds up. Drawing and naming the edges is only tested.
-- `do` plans exactly the steps that `try` showed, from the rock and skin that it showed them from. It's refused only if that starting point or the orders' steps have changed, or the plan has no room, and a tick that doesn't spot the octopus leaves the starting point alone. If the plan then runs undisturbed, each row of the rehearsal has that tick's step, rock and edges, and what a grouper adds to the alarm. Printing the rows is only tested.
+- `do` plans exactly the steps that `try` showed, apart from the lengths of its lurks, from the rock and skin that it showed them from. It's refused only if that starting point or the orders' steps have changed, the plan has no room, or the line has a lurk and no lengths are safe, and a tick that doesn't spot the octopus leaves the starting point alone. If the steps that were shown then run undisturbed, each row of the rehearsal has that tick's step, rock and edges, and what a grouper adds to the alarm. Printing the rows is only tested, and so is that a refused `try` leaves `do` nothing to plan.
+
+**Forecasts and lurks**
+- If steps are planned in the tick that they were forecast in, and the player doesn't `stop`, each tick has the watcher and the alarm that were forecast, and the octopus is spotted just when that was forecast. A plan gets a warning exactly when it will get its octopus spotted. The words of the rows, the verdict and the warning are only tested.
+- Each lurk becomes waits, no other step changes, and the line fits in the plan. A line with no lurk is never refused as unsafe.
+- Once a line with a lurk is planned, the octopus isn't spotted in any tick through its last step, unless the player types `stop`.
+- Such a line is refused as unsafe only if no lengths that fit are safe. Of those that are, none finishes sooner than the chosen ones, or wins the tie. The step that a refusal names, the lengths that are printed, and that the search is quick, are only tested.
 
 **Crabs and trades**
 - A newcomer has no crabs. In a tick, a player loses only the crabs that they carry, and only by being spotted. They gain only a nest that they've won.
@@ -62,11 +77,12 @@ The proofs cover calls that return, and don't rule out a panic. They stop at the
 - A listing holds the disguise and price that were offered, and its number never comes to mean anything else. It can be withdrawn only by its seller, and leaves with them.
 - A purchase goes through exactly when the listing is someone else's, and the buyer has the banked crabs, room in their wardrobe and an unused name for it. The buyer gets the listed disguise and loses none, the seller gets the listed price from the buyer, and nobody else is touched. Whatever a player types, crabs move only in that way, from them to a seller. What `market` prints is only tested.
 
-The rest is only tested too. That includes growing the reef, turning `go` and `wear` into steps, the news, players who act at the same time, and a full server of 200. Generated tests compare the market with a plain one, and play out what `try` and `hint` print.
+The rest is only tested too. That includes growing the reef, reading `lurk` and turning `go` and `wear` into steps, the news, players who act at the same time, and a full server of 200. Generated tests compare the market with a plain one, compare lurks with trying every length, and play out what `try` and `hint` print.
 
 ## The code
 
 - **skin**, **sight**, **groupers**, **octopus** and **helper** are the rules of camouflage. **places**, **reef** and **crabs** are the world.
 - **game** is the shared state, and **ticks**, **hunts** and **market** are its parts. **wardrobe** holds a player's disguises.
+- **forecast** looks ahead at a plan. **lurks** turns a line's lurks into waits, with the lengths that **timing** finds.
 - **talk** handles a connection, **commands** carries out a line, and **orders** and **notation** read plans and patches.
 - **views**, **comparison**, **drawing**, **rehearsal**, **news** and **help** write what players see.
