@@ -1,8 +1,7 @@
 # Notes
 
 ## Open questions
-- **Is a plan that's spotted on its very last step spotted "before it's finished"?** Taken as yes, so it gets the warning.
-- **Does a `try` that's refused as unsafe also give a verdict?** Taken as no: it shows the rows and then the refusal. A verdict on lurks of zero could name another rock than the refusal does.
+- **May `price` make a buyer pay more than they were shown?** Taken as no. The ticket lets a price go up, and `buy` names only a number, so a seller could show 0 and then take all of a buyer's crabs just before their `buy`. That would break rule 6, which the ticket doesn't name. So the price always changes, but that `buy` is refused until the buyer has typed `market` again (see below). News of the rise isn't enough, since it can be left out, or arrive after `buy` was typed.
 
 ## Rules that must always hold
 1. If I keep still and match my rock perfectly, I'm never spotted.
@@ -17,6 +16,8 @@
 10. If `do` follows `try` with no tick or order between, the rows' forecast comes true, unless I `stop`.
 11. Once a line with a `lurk` is planned, I'm not spotted through its last step, unless I `stop`, whatever other players do.
 12. A line is refused as unsafe only if no lengths that fit would be safe.
+13. Only its seller can change a listing's price.
+14. Changing a price moves no crabs, and changes no disguise and no other listing.
 
 ## Other rules
 The in-game `rules` and `help` (src/help.stet) give the numbers for sight, alarm and crabs, and the commands.
@@ -26,9 +27,9 @@ The in-game `rules` and `help` (src/help.stet) give the numbers for sight, alarm
 - New orders go after those already planned, and `hint`, `blend` and `try` start from there. A line that's refused plans nothing.
 - For the helper, "worse" means more edges that stand out, even with fewer cells wrong. Its "current match" is the one at the end of the plan, so a hint may suit the present rock worse.
 - `try` forecasts each row's watcher and alarm as if the orders were planned now, up to the row that's spotted. Its verdict counts ticks from now, and covers the earlier plan and 60 ticks of keeping still afterward.
-- Whenever orders are planned, the reply warns if the plan, old steps included, gets me spotted. Without a `lurk`, they're planned anyway.
+- Whenever orders are planned, the reply warns if the plan, old steps included, gets me spotted, even on its last step. Without a `lurk`, they're planned anyway.
 - Each `lurk` becomes zero or more ordinary waits. Of the lengths that fit in the plan and keep me from being spotted through the line's last step, those that finish soonest are taken. Ties go to the longest first lurk, then the longest second, and so on.
-- If no lengths are safe, the refusal says that the earlier plan gets me spotted, or else names the first step that no lengths get me past, when the lurks share the room that the plan and the line's other steps leave. It gives that step's rock, and its number among the line's other steps. `try` first shows the rows with every lurk at zero. A line whose other steps don't fit is refused for that, with no rows.
+- If no lengths are safe, the refusal says that the earlier plan gets me spotted, or else names the first step that no lengths get me past, when the lurks share the room that the plan and the line's other steps leave. It gives that step's rock, and its number among the line's other steps. `try` first shows the rows with every lurk at zero, and gives no verdict. A line whose other steps don't fit is refused for that, with no rows.
 - `do` plans the steps that the last `try` showed, with the lurks where they were, and chooses their lengths afresh, so they're the same if no tick has passed and the plan is the same. It's refused if the other steps would now start from another rock or skin, as they may after `stop`, other orders, an earlier `do` or being spotted, if a change to a disguise would alter them, if the plan has no room for them, or if no lengths are safe any more.
 - `try` refuses orders that the plan has no room for. After any refused `try`, even a bare one or one that's too long, `do` has nothing to plan.
 - The wait for a crab counts from the last swim, and not from when its nest appears.
@@ -36,8 +37,10 @@ The in-game `rules` and `help` (src/help.stet) give the numbers for sight, alarm
 - If several octopuses have waited long enough on a nest, the one with the fewest edges showing gets it. Ties go to the longest wait, and then by name.
 - Crabs are banked on reaching the den, and only banked crabs can be spent. They're gone when their player leaves, and so are that player's listings.
 - A listing is a copy, which any number of players can buy. Buyers see how well it matches, but not its patches. A price of 0 makes it a gift, and the seller isn't told who takes it.
+- `price` sets a listing's price to any that `sell` accepts, and takes no tick. The listing keeps its number, name and copy, and earlier purchases stand. It's announced unless the price is the same, and the price changes even if the announcement doesn't fit. It's refused as `unsell` is for the number, and as `sell` is for the price.
+- `buy` charges the present price. It's refused if the listing has been cheaper than that since I last typed `market`, for any rock, or since I arrived if I haven't. Any other reason to refuse it is given first.
 - `save`, `design` and `sketch` change a disguise of the same name. `buy` refuses to.
 - Input is read as lower case. A name is 1 to 16 letters, digits or dashes, and is anyone's once its player has left.
-- The limits are 200 players, 512 bytes in a line, 60 steps in a plan, and 50 disguises and 5 listings each. At most five arrivals, departures and listings are announced in a tick. There's no quota for each address, so one client can take many places, or use up those announcements.
+- The limits are 200 players, 512 bytes in a line, 60 steps in a plan, and 50 disguises and 5 listings each. At most five arrivals, departures, listings and changes of price are announced in a tick. There's no quota for each address, so one client can take many places, or use up those announcements.
 - Nothing outlasts a connection, but the same seed always grows the same reef.
 - A client has a minute in all to give a name, and is sent away if it sends too long a line for one. A player who is silent for an hour is sent away. Then, and at a shutdown, they're sent their wardrobe, but a dropped connection loses it.
