@@ -4,6 +4,7 @@ import ./game { Game }
 import ./help
 import ./helper
 import ./names { Name }
+import ./news
 import ./notation
 import ./octopus { Pose }
 import ./orders { Cue }
@@ -33,7 +34,8 @@ pub fn run(edit game: Game, edit session: Session, line: Str) -> Text {
   spec me = (old session).name
   claim session.name == me
 
-  // **Only in a tick.** Whatever is typed, no skin, place or alarm changes, and nor does a listing.
+  // **Only in a tick.** Whatever is typed, no skin, place or alarm changes, and nor do a
+  // listing's goods.
   claim game.is_at_rest_since(old game) and game.keeps_offers_of(old game)
   claim game.has_players_of(old game)
   claim game.keeps_plans_of(old game) or line.words().list() is ["stop"]
@@ -95,6 +97,7 @@ pub fn run(edit game: Game, edit session: Session, line: Str) -> Text {
     ["market", place] => views.market(game, places.parse(place))
     ["sell", label, price] =>
       "Listed as number {game.sell(name, names.parse(label), parse_count(price))}.\n"
+    ["price", number, price] => reprice(edit game, name, parse_count(number), parse_count(price))
     ["unsell", number] => {
       game.unsell(name, parse_count(number))
       "Taken off the market.\n"
@@ -127,6 +130,11 @@ pub fn run(edit game: Game, edit session: Session, line: Str) -> Text {
 fn parse_count(word: Str) -> Size {
   if word.to_int() is some(number) and Size.of(number) is some(count) { return count }
   fail refusal.because("That needs a whole number, from 0 to {Size.largest()}.")
+}
+
+fn reprice(edit game: Game, name: Name, number: Int, price: Size) -> Text {
+  game.reprice(name, number, price)
+  "Number {number} now costs {news.crab_count(price)}.\n"
 }
 
 fn order(edit game: Game, name: Name, cues: [Cue]) -> Text {

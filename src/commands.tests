@@ -16,11 +16,12 @@ type Move =
   | sketch(Who, Label, Place)
   | wear(Who, Label)
   | sell(Who, Label, Small)
+  | price(Who, Small, Small)
   | buy(Who, Small, Label)
 
 const vocabulary: List<Text> = """
   go paint wait lurk wear blend try do stop plan look map hint why who design sketch save show forget
-  wardrobe market sell unsell buy color on ; , 0 1 5 6 31 59 den n e a all a1:h6 moss none -1
+  wardrobe market sell price unsell buy color on ; , 0 1 5 6 31 59 den n e a all a1:h6 moss none -1
   """.words()
   .map(word => copy word)
 
@@ -69,6 +70,7 @@ test "whatever players type, the rules hold and nothing panics" (moves: List<Mov
       :sketch(who, label, place) => (who, "sketch {label.name} {place}")
       :wear(who, label) => (who, "wear {label.name}")
       :sell(who, label, price) => (who, "sell {label.name} {price}")
+      :price(who, number, price) => (who, "price {number} {price}")
       :buy(who, number, label) => (who, "buy {number} {label.name}")
     }
 

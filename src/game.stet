@@ -48,7 +48,8 @@ pub type Game {
     if @players.get(name)?.last_sighting is some(it) { it.adds_up(it.pose.glare(@reef)) }
   }
 
-  // **Fixed offers.** A listing can be withdrawn, but its number never stands for anything else.
+  // **Fixed offers.** A listing can be repriced or withdrawn, but its number never stands for
+  // another seller, name or disguise.
   claim every pub method { @keeps_offers_of(old self) }
 
   // **Only in a tick.** Nothing else changes a skin, a place, an alarm or what `why` shows.
@@ -171,8 +172,8 @@ fn Player.tell(edit self, line: Str) {
   @news.add("* {line}\n")
 }
 
-// Only a few get through in a tick, so that nobody can bury a grouper's warning by rejoining or
-// relisting in a loop.
+// Only a few get through in a tick, so that nobody can bury a grouper's warning by rejoining,
+// relisting or repricing in a loop.
 fn Game.tell_everyone(edit self, line: Str) {
   claim identical(self, Game { ..old self, players: @players, announcements: @announcements })
   claim for_everyone(old self, self, (was, it) => identical(it, Player { ..was, news: it.news }))

@@ -42,6 +42,7 @@ pub fn commands() -> Text {
     Trading
       market [ROCK]         what's for sale, and how well it matches
       sell NAME PRICE       offer copies for banked crabs, until you unsell NUMBER
+      price NUMBER PRICE    change what one of your listings costs
       buy NUMBER NAME       buy a copy, and call it NAME
     And: color on, color off, rules, quit
 

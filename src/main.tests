@@ -389,6 +389,21 @@ test "a purchase that races with its withdrawal happens wholly or not at all" wi
   })
 }
 
+test "a seller changes a price as help says, and everyone is told" with scenarios {
+  with_server(() => {
+    join("bob")
+    join("ann")
+    expect send("ann", "help").contains("\n  price NUMBER PRICE  ")
+    _ = send("ann", "design stripy 1 all chalk, 2 b2:e5 coral|slate\nsell stripy 9")
+    _ = receive("bob")
+
+    told = "* ann now asks 2 crabs for stripy, number 1.\n"
+    expect send("ann", "price 1 2") == "Number 1 now costs 2 crabs.\n{told}"
+    expect receive("bob") == told
+    expect send("bob", "market 31") == "1: stripy from ann for 2 crabs, 0 edges against rock 31\n"
+  })
+}
+
 test "help and rules teach lurk, with an example that works" with scenarios {
   with_server(() => {
     join("ann")

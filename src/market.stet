@@ -4,7 +4,7 @@ part of game
 const max_listings_each = 5
 
 // A copy of a disguise as it was when it was listed. Its number is never used again, so a seller
-// can't change the goods or the price under a buyer.
+// can't change the goods under a buyer.
 pub data Listing { seller: Name, label: Name, disguise: Skin, price: Size }
 
 // The numbers of a seller's listings.
@@ -54,6 +54,19 @@ fn Game.listing(self, number: Int) -> Listing {
   @listings.get(number) else fail refusal.because("Nothing is for sale under that number.")
 }
 
+fn Game.own_listing(self, seller: Name, number: Int) -> Listing {
+  listing = @listing(number)
+  if listing.seller != seller { fail refusal.because("That isn't yours.") }
+  listing
+}
+
+pub fn Game.reprice(edit self, seller: Name, number: Int, price: Size) {
+  listing = @own_listing(seller, number)
+  if price == listing.price { return }
+  @listings.put(number, Listing { ..listing, price })
+  @tell_everyone("{seller} now asks {news.crab_count(price)} for {listing.label}, number {number}.")
+}
+
 pub fn Game.unsell(edit self, seller: Name, number: Int) {
   // Only its seller can withdraw a listing, and always can.
   claim succeeds == ((old @listings).get(number)?.seller == seller)
@@ -64,7 +77,7 @@ pub fn Game.unsell(edit self, seller: Name, number: Int) {
 
   claim @spares_all_but(seller, old self) and @has_savings_of(old self)
 
-  if @listing(number).seller != seller { fail refusal.because("That isn't yours.") }
+  _ = @own_listing(seller, number)
   @listings.remove(number)
 }
 
@@ -125,13 +138,16 @@ pub fn Game.buy(edit self, buyer: Name, number: Int, label: Name) {
 
 // ## Terms for claims
 
+// What a listing's number stands for, whatever its price.
+spec fn Listing.goods(self) -> (Name, Name, Skin) { (@seller, @label, @disguise) }
+
 pub spec fn Game.keeps_offers_of(self, before: Game) -> Bool {
   opaque
 
   @listing_count >= before.listing_count and every number: Int {
     number > before.listing_count
       or @listings.get(number) is none
-      or @listings.get(number) == before.listings.get(number)
+      or @listings.get(number)?.goods() == before.listings.get(number)?.goods()
   }
 }
 

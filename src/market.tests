@@ -130,3 +130,110 @@ test "away from the den, the market rates on that rock, and carried crabs can't 
   expect game.reply(:bo, "who")
     == "ann: 0 banked, 0 carried, at the den\nbo: 0 banked, 2 carried, at rock 31\n"
 }
+
+// ## Changing a price
+
+// On seed 1, ann has listed stripy for 9 crabs as number 1, and bo has banked some crabs. The
+// tick has had no announcements, and nobody has news waiting.
+fn stripy_for_sale(crabs: Size = 0) -> Game {
+  var game = Game(1)
+  for name in ["ann", "bo"] { game.join(name) }
+  _ = game.send(:ann, "design stripy 1 all chalk, 2 b2:e5 coral|slate")
+  _ = game.send(:ann, "sell stripy 9")
+  game.players.at_to_edit("bo").octopus.carry(crabs)
+  game.tick()
+  for name in ["ann", "bo"] { _ = game.take_news(name) }
+  game
+}
+
+// Returns what the player reads, even if it's a refusal.
+fn Game.send(edit self, who: Trader, line: Str) -> Text {
+  var session = Session { name: who.name }
+  commands.run(edit self, edit session, line) catch refused { refused.reply() }
+}
+
+fn Game.savings(self) -> (Size, Size) { (@octopus("ann").banked, @octopus("bo").banked) }
+
+test "a new price is announced and shown at once, and the same price again isn't announced" {
+  var game = stripy_for_sale()
+  expect game.send(:ann, "price 1 2") == "Number 1 now costs 2 crabs.\n"
+  for name in ["ann", "bo"] {
+    expect game.take_news(name) == "* ann now asks 2 crabs for stripy, number 1.\n"
+  }
+
+  expect game.send(:bo, "market 31") == "1: stripy from ann for 2 crabs, 0 edges against rock 31\n"
+  expect game.send(:ann, "price 1 2") == "Number 1 now costs 2 crabs.\n"
+  expect not game.has_news("ann") and not game.has_news("bo")
+}
+
+test "a buyer pays the new price, and isn't refunded after a later cut" {
+  var game = stripy_for_sale(crabs: 3)
+  expect game.send(:bo, "buy 1 mine") == "! You haven't banked enough crabs.\n"
+  _ = game.send(:ann, "price 1 2")
+  _ = game.send(:bo, "market")
+  expect game.send(:bo, "buy 1 mine") == "Bought, and kept as mine.\n"
+  expect game.wardrobe("bo").get("mine") == game.wardrobe("ann").get("stripy")
+  expect game.savings() == (2, 1)
+  expect game.send(:ann, "price 1 1") == "Number 1 now costs 1 crab.\n"
+  expect game.savings() == (2, 1)
+}
+
+test "a listing whose disguise has been forgotten can become a gift of the copy that was listed" {
+  var game = stripy_for_sale()
+  for line in ["design stripy 1 all moss", "forget stripy", "price 1 0"] {
+    _ = game.send(:ann, line)
+  }
+
+  _ = game.take_news("ann")
+  for line in ["market", "buy 1 mine"] { _ = game.send(:bo, line) }
+  expect game.send(:bo, "wardrobe")
+    == "design mine 1 all chalk, 2 b2:e5 coral|slate, 3 none, 4 none, 5 none\n"
+  expect not game.has_news("ann")
+}
+
+test "price is refused as unsell and sell are, and then changes and announces nothing" {
+  var game = stripy_for_sale()
+  for price in [0, 9] {
+    expect game.send(:bo, "price 1 {price}") == "! That isn't yours.\n"
+  }
+
+  expect game.send(:ann, "price 2 1") == "! Nothing is for sale under that number.\n"
+  for price in ["-1", "two", "", "{Size.largest() + 1}"] {
+    reply = game.send(:ann, "price 1 {price}")
+    expect reply.starts_with("! ") and reply == game.send(:ann, "sell stripy {price}")
+  }
+
+  expect game.send(:bo, "market 31") == "1: stripy from ann for 9 crabs, 0 edges against rock 31\n"
+  expect not game.has_news("ann") and not game.has_news("bo")
+  _ = game.send(:ann, "unsell 1")
+  expect game.send(:ann, "price 1 2") == "! Nothing is for sale under that number.\n"
+}
+
+test "a price can be changed in a full stall, which stays full" {
+  var game = stripy_for_sale()
+  for _ in 0..4 { _ = game.send(:ann, "sell stripy 9") }
+  price = each(4, Size.largest())
+  expect game.send(:ann, "price 3 {price}") == "Number 3 now costs {price.with_commas()} crabs.\n"
+  expect game.send(:bo, "market 31")
+    == [1, 2, 3, 4, 5]
+      .map(number => {
+        crabs = if number == 3 { price } else { 9 }
+        "{number}: stripy from ann for {crabs.with_commas()} crabs, 0 edges against rock 31\n"
+      })
+      .join("")
+
+  expect game.send(:ann, "sell stripy 9").starts_with("! You can list 5")
+}
+
+test "a sixth price in a tick isn't announced, but still takes effect" {
+  var game = stripy_for_sale()
+  _ = game.send(:ann, "price 1 9")  // This one is no change, so it uses up no announcement.
+  for price in reverse 3..9 {
+    expect game.send(:ann, "price 1 {price}") == "Number 1 now costs {price} crabs.\n"
+  }
+
+  game.join("cy")  // Arrivals share the same five.
+  expect game.take_news("bo")
+    == [8, 7, 6, 5, 4].map(price => "* ann now asks {price} crabs for stripy, number 1.\n").join("")
+  expect game.send(:bo, "market 31") == "1: stripy from ann for 3 crabs, 0 edges against rock 31\n"
+}
