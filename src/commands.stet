@@ -93,8 +93,8 @@ pub fn run(edit game: Game, edit session: Session, line: Str) -> Text {
       "Forgot {label}.\n"
     }
 
-    ["market"] => views.market(game, pose.place)
-    ["market", place] => views.market(game, places.parse(place))
+    ["market"] => browse(edit game, name, pose.place)
+    ["market", place] => browse(edit game, name, places.parse(place))
     ["sell", label, price] =>
       "Listed as number {game.sell(name, names.parse(label), parse_count(price))}.\n"
     ["price", number, price] => reprice(edit game, name, parse_count(number), parse_count(price))
@@ -130,6 +130,11 @@ pub fn run(edit game: Game, edit session: Session, line: Str) -> Text {
 fn parse_count(word: Str) -> Size {
   if word.to_int() is some(number) and Size.of(number) is some(count) { return count }
   fail refusal.because("That needs a whole number, from 0 to {Size.largest()}.")
+}
+
+fn browse(edit game: Game, name: Name, place: Place) -> Text {
+  game.note_prices_seen(name)
+  views.market(game, place)
 }
 
 fn reprice(edit game: Game, name: Name, number: Int, price: Size) -> Text {

@@ -26,7 +26,8 @@ pub data Player {
   wardrobe: Wardrobe = Wardrobe(),
   watcher: Watcher? = none,
   last_sighting: Sighting? = none,
-  news: Text = "",  // the lines that this player has yet to be sent
+  edition_seen: Size = 0,  // of the market, when this player last looked at it, or else arrived
+  news: Text = "",         // the lines that this player has yet to be sent
 }
 
 pub type Game {
@@ -36,6 +37,7 @@ pub type Game {
   pub readonly players: Table<Name, Player> = Table(),
   pub readonly listings: Table<Int, Listing> = Table(),
   listing_count: Size = 0,
+  edition: Size = 0,  // of the market
   announcements: Size = 0,
 }
   // Every listing has a number that was given out, and a seller who is here to be paid.
@@ -87,7 +89,7 @@ pub fn Game.join(edit self, name: Name) {
 
   if @players.has(name) { fail refusal.because("That name is taken.") }
   @tell_everyone("{name} slips into the den.")
-  @players.put(name, Player {})
+  @players.put(name, Player { edition_seen: @edition })
 }
 
 pub fn Game.leave(edit self, name: Name) {

@@ -43,7 +43,7 @@ pub fn commands() -> Text {
       market [ROCK]         what's for sale, and how well it matches
       sell NAME PRICE       offer copies for banked crabs, until you unsell NUMBER
       price NUMBER PRICE    change what one of your listings costs
-      buy NUMBER NAME       buy a copy, and call it NAME
+      buy NUMBER NAME       buy a copy, and call it NAME. If its price went up, type market first
     And: color on, color off, rules, quit
 
     """

@@ -389,6 +389,27 @@ test "a purchase that races with its withdrawal happens wholly or not at all" wi
   })
 }
 
+test "a purchase that races with a rise in price costs what was shown, or is refused"
+    with scenarios {
+  with_server(() => {
+    join("bo")
+    earn_a_crab("bo")
+    join("ann")
+    _ = send("ann", "design chalky 1 all chalk\nsell chalky 0")
+    expect send("bo", "market").contains("1: chalky from ann for 0 crabs")
+
+    (_, bought) = simulate(
+      only: [],
+      () => tasks.all(() => send("ann", "price 1 1"), () => send("bo", "buy 1 mine")),
+    )
+
+    expect bought.contains("Bought") != bought.contains("! The price has gone up to 1 crab.")
+    expect send("bo", "who").contains("bo: 1 banked")
+    expect send("bo", "market\nbuy 1 again").contains("Bought")
+    expect send("bo", "who").starts_with("ann: 1 banked")
+  })
+}
+
 test "a seller changes a price as help says, and everyone is told" with scenarios {
   with_server(() => {
     join("bob")

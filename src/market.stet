@@ -1,11 +1,23 @@
-// Where players sell copies of their disguises for banked crabs.
+// Where players sell copies of their disguises for banked crabs. Each change of price makes a new
+// edition of the market, and nobody pays more than a listing has cost since the last one they saw.
 part of game
 
 const max_listings_each = 5
 
 // A copy of a disguise as it was when it was listed. Its number is never used again, so a seller
 // can't change the goods under a buyer.
-pub data Listing { seller: Name, label: Name, disguise: Skin, price: Size }
+pub data Listing {
+  seller: Name,
+  label: Name,
+  disguise: Skin,
+  price: Size,
+  // Its lowest earlier price since each edition that a player was on when the price last changed.
+  earlier_lows: Map<Size, Size> = Map(),
+}
+
+fn Listing.lowest_since(self, edition: Size) -> Size {
+  min(@earlier_lows.get(edition) else @price, @price)
+}
 
 // The numbers of a seller's listings.
 fn Game.stall(self, seller: Name) -> List<Int> {
@@ -63,8 +75,17 @@ fn Game.own_listing(self, seller: Name, number: Int) -> Listing {
 pub fn Game.reprice(edit self, seller: Name, number: Int, price: Size) {
   listing = @own_listing(seller, number)
   if price == listing.price { return }
-  @listings.put(number, Listing { ..listing, price })
+
+  editions = @players.keys().map(name => @players.at(name).edition_seen)
+  earlier_lows = Map.of(editions, seen => (seen, listing.lowest_since(seen)))
+  @listings.put(number, Listing { ..listing, price, earlier_lows })
+  @edition += 1
   @tell_everyone("{seller} now asks {news.crab_count(price)} for {listing.label}, number {number}.")
+}
+
+// Call this only when the player is shown every listing's price.
+pub fn Game.note_prices_seen(edit self, name: Name) {
+  @players.at_to_edit(name).edition_seen = @edition
 }
 
 pub fn Game.unsell(edit self, seller: Name, number: Int) {
@@ -83,12 +104,14 @@ pub fn Game.unsell(edit self, seller: Name, number: Int) {
 
 // The buyer gets a copy, called `label`, and the listing stays up.
 pub fn Game.buy(edit self, buyer: Name, number: Int, label: Name) {
-  // **Open for business.** Anyone else can buy it who has the crabs, room for it and a free label.
+  // **Open for business.** Anyone else can buy it who has the crabs, room for it and a free label,
+  // unless it has been cheaper since they last saw the market.
   spec owned = (old self).wardrobe(buyer).disguises
   claim succeeds
     == ((old @listings).get(number) is some(wanted)
       and wanted.seller != buyer
       and wanted.price <= (old self).octopus(buyer).banked
+      and wanted.price == wanted.lowest_since((old @players).at(buyer).edition_seen)
       and owned.size < 50
       and not owned.has(label))
   claim if fails { identical(self, old self) }
@@ -126,6 +149,11 @@ pub fn Game.buy(edit self, buyer: Name, number: Int, label: Name) {
 
   octopus.pay(edit customer.octopus, edit seller.octopus, listing.price)
   customer.wardrobe.put(label, listing.disguise)
+  if listing.price > listing.lowest_since(customer.edition_seen) {
+    fail refusal.because(
+      "The price has gone up to {news.crab_count(listing.price)}. Type market before you buy."
+    )
+  }
 
   // A free copy could be taken over and over, so the seller isn't told of those.
   if listing.price > 0 {

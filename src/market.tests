@@ -8,7 +8,14 @@ type Label = a | b
 type Price = Int where 0 <= it <= 12
 type Number = Int where 0 <= it <= 4
 
-type Deal = design(Label, Skin) | sell(Label, Price) | unsell(Number) | buy(Number, Label) | rejoin
+type Deal =
+  | design(Label, Skin)
+  | sell(Label, Price)
+  | price(Number, Price)
+  | unsell(Number)
+  | buy(Number, Label)
+  | browse
+  | rejoin
 
 data Offer { number: Int, seller: Trader, label: Label, disguise: Skin, price: Int }
 
@@ -17,6 +24,7 @@ type PlainMarket {
   disguises: Map<(Trader, Label), Skin> = Map(),
   offers: List<Offer> = [],
   last_number: Int = 0,
+  replaced: List<(Trader, Offer)> = [],  // the repriced offers that each trader may have in mind
 }
 
 // Returns false if the deal is refused.
@@ -29,6 +37,11 @@ fn PlainMarket.apply(edit self, who: Trader, deal: Deal) -> Bool {
       @last_number += 1
       @offers.push(Offer { number: @last_number, seller: who, label, disguise, price })
     }
+    :price(number, price) => {
+      at = @offers.find_where(it => it.number == number and it.seller == who) else return false
+      for other in Trader.all { @replaced.push((other, @offers[at])) }
+      @offers[at].price = price
+    }
     :unsell(number) => {
       at = @offers.find_where(it => it.number == number and it.seller == who) else return false
       _ = @offers.remove(at)
@@ -36,11 +49,17 @@ fn PlainMarket.apply(edit self, who: Trader, deal: Deal) -> Bool {
     :buy(number, label) => {
       offer = @offers.first_where(it => it.number == number and it.seller != who) else return false
       if @disguises.has((who, label)) or @crabs[Int(who)] < offer.price { return false }
+      for (other, was) in @replaced {
+        if other == who and was.number == number and was.price < offer.price { return false }
+      }
+
       @disguises[(who, label)] = offer.disguise
       @crabs[Int(who)] -= offer.price
       @crabs[Int(offer.seller)] += offer.price
     }
+    :browse => @replaced.retain(it => it.0 != who)
     :rejoin => {
+      @replaced.retain(it => it.0 != who)
       @crabs[Int(who)] = 0
       @disguises.retain((key, _) => key.0 != who)
       @offers.retain(it => it.seller != who)
@@ -79,6 +98,8 @@ fn Game.apply(edit self, who: Trader, deal: Deal) -> Bool {
   line = match deal {
     :design(label, disguise) => "design {label.name} {notation.skin_text(disguise)}"
     :sell(label, price) => "sell {label.name} {price}"
+    :price(number, price) => "price {number} {price}"
+    :browse => "market"
     :unsell(number) => "unsell {number}"
     :buy(number, label) => "buy {number} {label.name}"
     :rejoin => {
@@ -108,7 +129,10 @@ test "the market agrees with a plain one" (stock: [Skin; 3], deals: List<(Trader
 
   for (who, deal) in opening + deals {
     expect game.apply(who, deal) == plain.apply(who, deal)
-    expect game.reply(who, "market 47") == plain.page(47, game.reef)
+
+    // Looking at the market lets a player buy at a raised price, so this looks at a copy.
+    var glimpse = copy game
+    expect glimpse.reply(who, "market 47") == plain.page(47, game.reef)
     for each in Trader.all {
       expect game.reply(each, "wardrobe") == plain.wardrobe(each)
       expect game.octopus(each.name).banked == plain.crabs[Int(each)]
@@ -236,4 +260,72 @@ test "a sixth price in a tick isn't announced, but still takes effect" {
   expect game.take_news("bo")
     == [8, 7, 6, 5, 4].map(price => "* ann now asks {price} crabs for stripy, number 1.\n").join("")
   expect game.send(:bo, "market 31") == "1: stripy from ann for 3 crabs, 0 edges against rock 31\n"
+}
+
+// ## Buying after a rise
+
+test "a seller can't raise a price under a buyer, whether or not the rise is announced" {
+  var game = stripy_for_sale(crabs: 20)
+  _ = game.send(:ann, "price 1 {each(0, 9)}")
+  _ = game.send(:bo, each("market", "who"))
+  for _ in 0..each(0, 5) { _ = game.send(:ann, "sell stripy 1") }
+  expect game.send(:ann, "price 1 20") == "Number 1 now costs 20 crabs.\n"
+  _ = game.take_news("ann")
+
+  // Time, news, a refused market and somebody else's look all leave the buyer protected.
+  game.tick()
+  _ = game.take_news("bo")
+  _ = game.send(:bo, "market 99")
+  _ = game.send(:ann, "market")
+  for _ in 0..2 {
+    expect game.send(:bo, "buy 1 mine")
+      == "! The price has gone up to 20 crabs. Type market before you buy.\n"
+  }
+
+  expect game.savings() == (0, 20) and game.send(:bo, "wardrobe") == "Your wardrobe is empty.\n"
+  expect not game.has_news("ann")
+
+  _ = game.send(:bo, each("market", "market 59"))
+  expect game.send(:bo, "buy 1 mine") == "Bought, and kept as mine.\n"
+  expect game.savings() == (20, 0)
+}
+
+type Prices = List<Price> where it.size <= 6
+
+test "a purchase goes through just when no price since the buyer's look was lower" (
+  earlier: Prices,
+  shown: Price,
+  later: Prices,
+) {
+  var game = stripy_for_sale(crabs: 12)
+  for price in earlier + [shown] { _ = game.send(:ann, "price 1 {price}") }
+  _ = game.send(:bo, "market")
+  for price in later { _ = game.send(:ann, "price 1 {price}") }
+
+  asked = later.last() else shown
+  is_fair = asked <= shown and later.all(price => asked <= price)
+  expect game.send(:bo, "buy 1 mine").starts_with("Bought") == is_fair
+  expect game.savings() == if is_fair { (asked, 12 - asked) } else { (0, 12) }
+}
+
+test "a rise doesn't hold up another listing, or a player who arrived after it" {
+  var game = stripy_for_sale(crabs: 10)
+  for line in ["sell stripy 1", "price 1 10"] { _ = game.send(:ann, line) }
+  expect game.send(:bo, "buy 2 mine") == "Bought, and kept as mine.\n"
+  expect game.send(:bo, "buy 1 other") == "! You haven't banked enough crabs.\n"
+
+  game.join("cy")
+  game.players.at_to_edit("cy").octopus.carry(10)
+  game.tick()
+  expect game.send(:cy, "buy 1 mine") == "Bought, and kept as mine.\n"
+}
+
+test "changing a price over and over doesn't make its listing grow" {
+  var game = stripy_for_sale()
+  for price in 0..100 {
+    _ = game.send(:ann, "price 1 {price}")
+    _ = game.send(:ann, "market")
+  }
+
+  expect game.listings.at(1).earlier_lows.size <= game.players.size()
 }
