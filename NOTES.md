@@ -38,7 +38,7 @@ The in-game `rules` and `help` (src/help.stet) give the numbers for sight, alarm
 - Crabs are banked on reaching the den, and only banked crabs can be spent. They're gone when their player leaves, and so are that player's listings.
 - A listing is a copy, which any number of players can buy. Buyers see how well it matches, but not its patches. A price of 0 makes it a gift, and the seller isn't told who takes it.
 - `price` sets a listing's price to any that `sell` accepts, and takes no tick. The listing keeps its number, name and copy, and earlier purchases stand. It's announced unless the price is the same, and the price changes even if the announcement doesn't fit. It's refused as `unsell` is for the number, and as `sell` is for the price.
-- `buy` charges the present price. It's refused if the listing has been cheaper than that since I last typed `market`, for any rock, or since I arrived if I haven't. Any other reason to refuse it is given first.
+- `buy` charges the present price. It's refused if the listing has been cheaper than that since I last typed `market`, for any rock, or since I arrived if I haven't. Any other reason to refuse it is given first. News of a price never comes after a `market` that shows a later one.
 - `save`, `design` and `sketch` change a disguise of the same name. `buy` refuses to.
 - Input is read as lower case. A name is 1 to 16 letters, digits or dashes, and is anyone's once its player has left.
 - The limits are 200 players, 512 bytes in a line, 60 steps in a plan, and 50 disguises and 5 listings each. At most five arrivals, departures, listings and changes of price are announced in a tick. There's no quota for each address, so one client can take many places, or use up those announcements.

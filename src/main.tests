@@ -410,6 +410,28 @@ test "a purchase that races with a rise in price costs what was shown, or is ref
   })
 }
 
+test "news of a lower price never follows a market that shows a later, higher one" with scenarios {
+  with_server(() => {
+    join("bo")
+    join("ann")
+
+    // This leaves one announcement in the tick, so the cut is told, and the rise isn't.
+    _ = send("ann", "design chalky 1 all chalk\nsell chalky 3\nprice 1 2")
+    _ = receive("bo")
+    (_, heard) = simulate(
+      only: [],
+      () => tasks.all(
+        () => send("ann", "price 1 0\nprice 1 9"),
+        () => send("bo", "market\n".repeat(3)),
+      ),
+    )
+
+    all = heard + receive("bo")
+    expect all.count("now asks") == 1
+    expect not (all.cut_text("for 9 crabs").1 else "").contains("now asks 0")
+  })
+}
+
 test "a seller changes a price as help says, and everyone is told" with scenarios {
   with_server(() => {
     join("bob")

@@ -130,10 +130,12 @@ fn tidy(line: [u8]) -> Text { line.utf8_lossy().trim().lower_ascii() }
 
 fn answer(edit session: Session, line: Str) -> Text {
   (reply, next) = shared_state.change(Shared, (game, tx) => {
+    // News that came in with the line goes first, or an old price could follow the market's own.
+    earlier = if game.has_news(session.name) { game.take_news(session.name) } else { "" }
     var draft = copy session
     text = commands.run(edit game, edit draft, line)
     tx.wake_all(news_added)
-    (text, draft)
+    (earlier + text, draft)
   }) catch refusal {
     session.note_refusal(line)
     return refusal.reply()
