@@ -41,6 +41,18 @@ fn main() {
   market = ask(clients[0], "market 59\nplan", "nothing planned")
   if market.count("against rock 59") != 5 * players { panic("some listings are missing") }
 
+  // Everyone looks at the market and raises all of their prices, so no two saw the same edition.
+  for i, client in clients {
+    rises = List.filled_by(5, at => "price {5 * i + at + 1} {Size.largest()}\n").join("")
+    heard = ask(client, "market\n{rises}plan", "nothing planned")
+    if heard.count("now costs") != 5 { panic("a price wasn't changed") }
+  }
+
+  dearer = ask(clients[0], "market 59\nplan", "nothing planned")
+  if dearer.count("{Size.largest().with_commas()} crabs, ") != 5 * players {
+    panic("some new prices are missing")
+  }
+
   // Everyone at once fills a line with lurks: one that's hopeless, and one that's always safe.
   hopeless = "try {"lurk;".repeat(97)}wait 20;go 39;wait 9"
   homely = "{"lurk;".repeat(45)}{"wait;lurk;".repeat(28)}"
