@@ -44,6 +44,15 @@ pub fn run(edit game: Game, edit session: Session, line: Str) -> Text {
   claim game.spares_all_but(me, old game)
   claim game.has_savings_of(old game) or any number: Int { game.has_sold(number, me, old game) }
 
+  // **No bait and switch.** Only `price` changes a price, and the most that a player can be charged
+  // goes up only as they're shown the market.
+  claim game.keeps_prices_of(old game) or line.words().list() is ["price", _, _]
+  claim game.keeps_quotes_of(old game)
+    or (succeeds
+      and game.keeps_quotes_of_all_but(me, old game)
+      and game.quotes_present_prices(me)
+      and any place: Place { result == views.market(game, place) })
+
   claim if line == "why" { succeeds and result == views.why(game, me, session.ink) }
 
   // **No surprises.** A rehearsal is only remembered as it's shown. `do` plans just those steps,

@@ -45,6 +45,17 @@ pub type Game {
     if @listings.get(number) is some(it) { number <= @listing_count and @players.has(it.seller) }
   }
 
+  // Nobody has seen a future edition of the market, and earlier prices belong to past ones.
+  claim every name: Name {
+    if @players.get(name) is some(it) { it.edition_seen <= @edition }
+  }
+
+  claim every number: Int {
+    if @listings.get(number) is some(it) {
+      every seen, _ in it.earlier_lows { seen < @edition }
+    }
+  }
+
   // A sighting that's kept for `why` still adds up on this reef.
   claim every name: Name {
     if @players.get(name)?.last_sighting is some(it) { it.adds_up(it.pose.glare(@reef)) }
@@ -53,6 +64,10 @@ pub type Game {
   // **Fixed offers.** A listing can be repriced or withdrawn, but its number never stands for
   // another seller, name or disguise.
   claim every pub method { @keeps_offers_of(old self) }
+  claim every pub method except [reprice] { @keeps_prices_of(old self) }
+
+  // **No bait and switch.** Only a look at the market raises the most that a player can be charged.
+  claim every pub method except [note_prices_seen] { @keeps_quotes_of(old self) }
 
   // **Only in a tick.** Nothing else changes a skin, a place, an alarm or what `why` shows.
   claim every pub method except [tick] { @is_at_rest_since(old self) }
@@ -85,6 +100,7 @@ pub fn Game.join(edit self, name: Name) {
       and it.last_sighting is none
   }
 
+  claim if succeeds { @quotes_present_prices(name) }
   claim @spares_all_but(name, old self)
 
   if @players.has(name) { fail refusal.because("That name is taken.") }

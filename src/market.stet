@@ -16,6 +16,8 @@ pub data Listing {
 }
 
 fn Listing.lowest_since(self, edition: Size) -> Size {
+  claim result <= @price
+
   min(@earlier_lows.get(edition) else @price, @price)
 }
 
@@ -72,19 +74,61 @@ fn Game.own_listing(self, seller: Name, number: Int) -> Listing {
   listing
 }
 
+// A listing's lowest price since each edition that a player is on.
+fn Game.lows_of(self, listing: Listing) -> Map<Size, Size> {
+  claim every seen, _ in result { seen <= @edition }
+  claim every name: Name {
+    if @players.get(name) is some(it) {
+      result.get(it.edition_seen) == listing.lowest_since(it.edition_seen)
+    }
+  }
+
+  everyone = @players.keys()
+  prove every name: Name { everyone.has(name) == @players.has(name) }
+  Map.of(everyone, name => {
+    seen = @players.at(name).edition_seen
+    (seen, listing.lowest_since(seen))
+  })
+}
+
 pub fn Game.reprice(edit self, seller: Name, number: Int, price: Size) {
+  // **The seller's to set.** Only its seller can change a listing's price, and always can.
+  claim succeeds == ((old @listings).get(number)?.seller == seller)
+  claim if succeeds {
+    @listings.get(number)?.price == price
+      and @listings.get(number)?.goods() == (old @listings).get(number)?.goods()
+  }
+
+  claim if fails or (old @listings).get(number)?.price == price { identical(self, old self) }
+
+  // **Just the price.** No other listing changes, and nothing about a player but their news.
+  claim every other: Int {
+    other == number or identical(@listings.get(other), (old @listings).get(other))
+  }
+
+  claim for_everyone(old self, self, (was, it) => identical(it, Player { ..was, news: it.news }))
+  claim @spares_all_but(seller, old self) and @has_savings_of(old self)
+
+  // A cut lowers everyone's quote, and a rise leaves it alone.
+  claim every name: Name {
+    if succeeds and (old self).quote(name, number) is some(was) {
+      @quote(name, number) == min(was, price)
+    }
+  }
+
   listing = @own_listing(seller, number)
   if price == listing.price { return }
 
-  editions = @players.keys().map(name => @players.at(name).edition_seen)
-  earlier_lows = Map.of(editions, seen => (seen, listing.lowest_since(seen)))
-  @listings.put(number, Listing { ..listing, price, earlier_lows })
+  @listings.put(number, Listing { ..listing, price, earlier_lows: @lows_of(listing) })
   @edition += 1
   @tell_everyone("{seller} now asks {news.crab_count(price)} for {listing.label}, number {number}.")
 }
 
 // Call this only when the player is shown every listing's price.
 pub fn Game.note_prices_seen(edit self, name: Name) {
+  claim @quotes_present_prices(name) and @keeps_quotes_of_all_but(name, old self)
+  claim @spares_all_but(name, old self) and @has_savings_of(old self)
+
   @players.at_to_edit(name).edition_seen = @edition
 }
 
@@ -111,7 +155,7 @@ pub fn Game.buy(edit self, buyer: Name, number: Int, label: Name) {
     == ((old @listings).get(number) is some(wanted)
       and wanted.seller != buyer
       and wanted.price <= (old self).octopus(buyer).banked
-      and wanted.price == wanted.lowest_since((old @players).at(buyer).edition_seen)
+      and (old self).quote(buyer, number) == wanted.price
       and owned.size < 50
       and not owned.has(label))
   claim if fails { identical(self, old self) }
@@ -123,6 +167,12 @@ pub fn Game.buy(edit self, buyer: Name, number: Int, label: Name) {
       and @wardrobe(buyer).disguises.get(label) == bought.disguise
       and @octopus(buyer).banked == (old self).octopus(buyer).banked - bought.price
       and @octopus(bought.seller).banked == (old self).octopus(bought.seller).banked + bought.price
+  }
+
+  // **No bait and switch.** It costs the buyer no more than their quote.
+  claim if succeeds {
+    (old self).quote(buyer, number) is some(most)
+      and (old self).octopus(buyer).banked - @octopus(buyer).banked <= most
   }
 
   // Nobody else is affected.
@@ -176,6 +226,45 @@ pub spec fn Game.keeps_offers_of(self, before: Game) -> Bool {
     number > before.listing_count
       or @listings.get(number) is none
       or @listings.get(number)?.goods() == before.listings.get(number)?.goods()
+  }
+}
+
+pub spec fn Game.keeps_prices_of(self, before: Game) -> Bool {
+  opaque
+
+  every number: Int {
+    if before.listings.get(number) is some(was) and @listings.get(number) is some(it) {
+      it.price == was.price
+    }
+  }
+}
+
+// The most that a player can be charged for a listing.
+spec fn Game.quote(self, name: Name, number: Int) -> Size? {
+  (try @listings.get(number)).lowest_since((try @players.get(name)).edition_seen)
+}
+
+pub spec fn Game.quotes_present_prices(self, name: Name) -> Bool {
+  opaque
+
+  every number: Int { @quote(name, number) == @listings.get(number)?.price }
+}
+
+pub spec fn Game.keeps_quotes_of(self, before: Game) -> Bool {
+  opaque
+
+  every name: Name { @raises_no_quote(name, before) }
+}
+
+pub spec fn Game.keeps_quotes_of_all_but(self, actor: Name, before: Game) -> Bool {
+  opaque
+
+  every name: Name { name == actor or @raises_no_quote(name, before) }
+}
+
+spec fn Game.raises_no_quote(self, name: Name, before: Game) -> Bool {
+  every number: Int {
+    if before.quote(name, number) is some(was) and @quote(name, number) is some(it) { it <= was }
   }
 }
 
