@@ -53,6 +53,10 @@ pub fn run(edit game: Game, edit session: Session, line: Str) -> Text {
       and game.quotes_present_prices(me)
       and any place: Place { result == views.market(game, place) })
 
+  claim if succeeds and line.words().list() is ["market"] | ["market", _] {
+    game.quotes_present_prices(me)
+  }
+
   claim if line == "why" { succeeds and result == views.why(game, me, session.ink) }
 
   // **No surprises.** A rehearsal is only remembered as it's shown. `do` plans just those steps,

@@ -109,13 +109,6 @@ pub fn Game.reprice(edit self, seller: Name, number: Int, price: Size) {
   claim for_everyone(old self, self, (was, it) => identical(it, Player { ..was, news: it.news }))
   claim @spares_all_but(seller, old self) and @has_savings_of(old self)
 
-  // A cut lowers everyone's quote, and a rise leaves it alone.
-  claim every name: Name {
-    if succeeds and (old self).quote(name, number) is some(was) {
-      @quote(name, number) == min(was, price)
-    }
-  }
-
   listing = @own_listing(seller, number)
   if price == listing.price { return }
 
@@ -253,18 +246,23 @@ pub spec fn Game.quotes_present_prices(self, name: Name) -> Bool {
 pub spec fn Game.keeps_quotes_of(self, before: Game) -> Bool {
   opaque
 
-  every name: Name { @raises_no_quote(name, before) }
+  every name: Name { @quotes_lowest_prices(name, before) }
 }
 
 pub spec fn Game.keeps_quotes_of_all_but(self, actor: Name, before: Game) -> Bool {
   opaque
 
-  every name: Name { name == actor or @raises_no_quote(name, before) }
+  every name: Name { name == actor or @quotes_lowest_prices(name, before) }
 }
 
-spec fn Game.raises_no_quote(self, name: Name, before: Game) -> Bool {
+// Each of this player's quotes is as it was, unless the price has fallen below it.
+spec fn Game.quotes_lowest_prices(self, name: Name, before: Game) -> Bool {
   every number: Int {
-    if before.quote(name, number) is some(was) and @quote(name, number) is some(it) { it <= was }
+    if before.quote(name, number) is some(was)
+        and @players.has(name)
+        and @listings.get(number) is some(it) {
+      @quote(name, number) == min(was, it.price)
+    }
   }
 }
 
