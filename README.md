@@ -19,7 +19,8 @@ Type a name, and then `rules` and `help`. `color on` is worth it if your termina
     sketch next 23
     try go 32; blend; go 33; wear next 3; go 23; wear next
     try wear stripy; lurk; go 23; wait 5; lurk; go den
-    sell stripy 2
+    sell stripy 9
+    price 1 2
     why
 
 `blend`, `sketch` and `hint` use the helper, which doesn't know about stripes. It needs four patches for rock 31, where `stripy` needs two. `try` shows how a sequence would look at each tick. Since the groupers' rounds are fixed, it also forecasts who will be watching and what your alarm will be, if you plan it now:
@@ -42,6 +43,8 @@ Lurks become ordinary waits, which count toward the plan's 60 steps and toward c
 A grouper counts edges that stand out, and `why` draws and names the ones that it last saw on you. An edge stands out:
 - between two cells, if either is the wrong color, and the skin or the rock changes color there
 - at the rim of the skin or beside weed, if the cell is the wrong color
+
+`sell` lists a copy of a disguise under a number, and `price NUMBER PRICE` changes what one of your listings costs. It keeps its number, its name and its copy, and everyone is told. A cut applies to the next `buy`. But if a listing has been cheaper since you last typed `market`, or since you arrived if you haven't, `buy` is refused until you look again, so a seller can't raise a price just as you buy.
 
 ## What's proved
 
@@ -74,8 +77,10 @@ The proofs cover calls that return, and don't rule out a panic. They stop at the
 **Crabs and trades**
 - A newcomer has no crabs. In a tick, a player loses only the crabs that they carry, and only by being spotted. They gain only a nest that they've won.
 - If anyone has waited long enough on a nest, it's emptied, and exactly one of them gets all its crabs: the best disguised, with ties going to the longest wait and then by name. The size of a nest is only tested, and so are the nests that are left after every tenth tick, which ends with a restocking.
-- A listing holds the disguise and price that were offered, and its number never comes to mean anything else. It can be withdrawn only by its seller, and leaves with them.
-- A purchase goes through exactly when the listing is someone else's, and the buyer has the banked crabs, room in their wardrobe and an unused name for it. The buyer gets the listed disguise and loses none, the seller gets the listed price from the buyer, and nobody else is touched. Whatever a player types, crabs move only in that way, from them to a seller. What `market` prints is only tested.
+- A listing holds the disguise and price that were offered, and its number never comes to mean another seller, name or disguise. It can be withdrawn only by its seller, and leaves with them.
+- Only its seller can change a listing's price, and always can, and no line but `price` does. Changing it moves no crabs, and changes no disguise, no other listing and nothing about a player but their news. Giving the same price, or being refused, changes nothing at all. The reply and the announcement are only tested.
+- A buyer never pays more than the lowest price that the listing has had since the game last answered their `market`, or else since they arrived. That news of an older price can't follow that answer is only tested.
+- A purchase goes through exactly when the listing is someone else's and is at that lowest price, and the buyer has the banked crabs, room in their wardrobe and an unused name for it. The buyer gets the listed disguise and loses none, the seller gets the listed price from the buyer, and nobody else is touched. Whatever a player types, crabs move only in that way, from them to a seller. What `market` prints is only tested.
 
 The rest is only tested too. That includes growing the reef, reading `lurk` and turning `go` and `wear` into steps, the news, players who act at the same time, and a full server of 200. Generated tests compare the market with a plain one, compare lurks with trying every length, and play out what `try` and `hint` print.
 
