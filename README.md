@@ -48,13 +48,13 @@ A grouper counts edges that stand out, and `why` draws and names the ones that i
 
 ## What's proved
 
-The proofs cover calls that return, and don't rule out a panic. They stop at the text: reading a line, wording a reply and the network are only tested, except where it says otherwise.
+The proofs are about the game's rules, and don't rule out a panic or a hang. What lies between those rules and a player is only tested, except where it says otherwise: the network, that a line is carried out with the names and numbers that were typed, and that replies and news show what the game worked out. That includes the prices in `market`, the rows of `try` and the drawing in `why`.
 
 **Being seen**
 - In a tick of the game, an octopus that doesn't swim, and matches every visible cell of its rock, isn't noticed or spotted, however high its alarm was and whatever the others do.
 - A skin or a disguise has at most five rectangles, and the picture that a grouper judges is exactly what they paint.
 - The edges that a grouper counts are those that the two rules above give, once each. Cells under weed make no difference, and a visible wrong cell always shows at least one edge.
-- A rock is watched exactly when it isn't the den and a grouper is within two rocks, and the nearest one watches. Every other rock is watched at some time. The groupers' rounds are only tested.
+- A rock is watched exactly when it isn't the den and a grouper is within two rocks, and the nearest one watches. Every rock but the den is watched at some time. The groupers' rounds are only tested.
 - That grouper notices exactly when the edges, plus 20 for swimming, are more than it overlooks. The excess is added to the alarm, and nothing else raises it. The numbers that it overlooks are only tested.
 
 **Ticks and commands**
@@ -63,26 +63,32 @@ The proofs cover calls that return, and don't rule out a panic. They stop at the
 - Nor does a line change another player's plan, disguises or listings, or take any of their crabs. No line but `stop` takes a step out of the player's own plan.
 
 **The helper, `why` and `try`**
-- Each change that the helper suggests leaves fewer edges standing out, and so does each step of a `blend`, on the skin and rock that the steps before it lead to. `hint` asks about the end of the plan. That it prints the helper's answer, that a blend's steps reach the plan unchanged, and how good the helper is, are only tested.
+- Each change that the helper suggests leaves fewer edges standing out, and so does each step of a `blend`, on the skin and rock that the steps before it lead to. `hint` asks about the end of the plan. How good the helper is, and that a blend's steps reach the plan unchanged, are only tested.
 - A sketch is never worse on its rock than the disguise that it replaces.
-- `why` is about the last sighting that added to the alarm, with the skin and rock of that moment, and its sum adds up. Drawing and naming the edges is only tested.
-- `do` plans exactly the steps that `try` showed, apart from the lengths of its lurks, from the rock and skin that it showed them from. It's refused only if that starting point or the orders' steps have changed, the plan has no room, or the line has a lurk and no lengths are safe, and a tick that doesn't spot the octopus leaves the starting point alone. If the steps that were shown then run undisturbed, each row of the rehearsal has that tick's step, rock and edges, and what a grouper adds to the alarm. Printing the rows is only tested, and so is that a refused `try` leaves `do` nothing to plan.
+- `why` is about the last sighting that added to the alarm, with the skin and rock of that moment, and its sum adds up.
+- `do` plans exactly the steps that `try` showed, from the same rock and skin, apart from the lengths of lurks. That a refused `try` leaves `do` nothing to plan is only tested.
+- After a `try` that wasn't refused, `do` is refused only if that rock, that skin or the steps have changed, the plan has no room, or no lengths of its lurks are safe. A tick doesn't change the rock and skin that they start from, unless it gets the octopus spotted.
+- If the steps then run undisturbed, each tick has the step, rock and edges that were rehearsed, and a grouper adds to the alarm what was rehearsed.
 
 **Forecasts and lurks**
-- If steps are planned in the tick that they were forecast in, and the player doesn't `stop`, each tick has the watcher and the alarm that were forecast, and the octopus is spotted just when that was forecast. A plan gets a warning exactly when it will get its octopus spotted. The words of the rows, the verdict and the warning are only tested.
-- Each lurk becomes waits, no other step changes, and the line fits in the plan. A line with no lurk is never refused as unsafe.
+
+The first three rules assume that the game looks ahead from the right tick. For `try` and for lurks, that's only tested.
+- If steps are planned in the tick that they were forecast in, and the player doesn't `stop`, each tick has the watcher and the alarm that were forecast, and the octopus is spotted just when that was forecast. The verdict that `try` draws from this, such as "You get through", is only tested.
 - Once a line with a lurk is planned, the octopus isn't spotted in any tick through its last step, unless the player types `stop`.
-- Such a line is refused as unsafe only if no lengths that fit are safe. Of those that are, none finishes sooner than the chosen ones, or wins the tie. The step that a refusal names, the lengths that are printed, and that the search is quick, are only tested.
+- Such a line is refused as unsafe only if no lengths that fit are safe. Otherwise it gets the safe lengths that finish soonest, with ties going to the longest first lurk, then the second. The step that a refusal names, and that the search is quick, are only tested.
+- Each lurk becomes waits, no other step changes, and the line fits in the plan. A line with no lurk is never refused as unsafe.
+- The game works out a warning exactly when a plan will get its octopus spotted. That the reply includes it is only tested.
 
 **Crabs and trades**
 - A newcomer has no crabs. In a tick, a player loses only the crabs that they carry, and only by being spotted. They gain only a nest that they've won.
-- If anyone has waited long enough on a nest, it's emptied, and exactly one of them gets all its crabs: the best disguised, with ties going to the longest wait and then by name. The size of a nest is only tested, and so are the nests that are left after every tenth tick, which ends with a restocking.
-- A listing holds the disguise and price that were offered, and its number never comes to mean another seller, name or disguise. It can be withdrawn only by its seller, and leaves with them.
-- Only its seller can change a listing's price, and always can, and no line but `price` does. Changing it moves no crabs, and changes no disguise, no other listing and nothing about a player but their news. Giving the same price, or being refused, changes nothing at all. The reply and the announcement are only tested.
-- A buyer never pays more than the lowest price that the listing has had since the game last answered their `market`, or else since they arrived. That news of an older price can't follow that answer is only tested.
-- A purchase goes through exactly when the listing is someone else's and is at that lowest price, and the buyer has the banked crabs, room in their wardrobe and an unused name for it. The buyer gets the listed disguise and loses none, the seller gets the listed price from the buyer, and nobody else is touched. Whatever a player types, crabs move only in that way, from them to a seller. What `market` prints is only tested.
+- If anyone has waited long enough on a nest, it's emptied, and exactly one of them gets all its crabs: the best disguised, with ties going to the longest wait and then by name. The size of a nest is only tested, and so is which nests are left after the restocking in every tenth tick.
+- A listing starts with the disguise and price that were offered, and its number never comes to mean another seller, name or disguise. It can be withdrawn only by its seller, and leaves with them.
+- Only its seller can change a listing's price, and always can, and no line but `price` does. Changing it moves no crabs, and changes no disguise, no other listing and nothing about a player but their news. Giving the same price, or being refused, changes nothing at all.
+- A buyer never pays more than the lowest price that the listing has had since their last `market`, or since they arrived if they haven't typed it. A `market` counts as soon as the game answers it, whether or not they read the answer.
+- A purchase goes through exactly when the listing is someone else's and is at that lowest price, and the buyer has the banked crabs, room in their wardrobe and an unused name for it. The buyer gets the listed disguise and loses none, the seller gets the listed price from the buyer, and nobody else is touched.
+- Whatever a player types, crabs move only as a listing's price, from that player to its seller, for a copy of its disguise.
 
-The rest is only tested too. That includes growing the reef, reading `lurk` and turning `go` and `wear` into steps, the news, players who act at the same time, and a full server of 200. Generated tests compare the market with a plain one, compare lurks with trying every length, and play out what `try` and `hint` print.
+The rest is only tested too. That includes growing the reef, reading `lurk` and turning `go` and `wear` into steps, the order of news and replies, players who act at the same time, and a full server of 200. Generated tests compare the market with a plain one, compare lurks with trying every length, and play out what `try` and `hint` print.
 
 ## The code
 
