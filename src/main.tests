@@ -1,6 +1,8 @@
 // These tests run the real main on a simulated network and clock.
+import net
 import tasks
 import server/scenarios { checkpoint, close, send_sigterm, wait, write_bytes }
+import ./help
 
 fn with_server(scenario: fn()) {
   scenarios.run(main, settings: ["--listen", "127.0.0.1:8090", "--tick", "10s"], scenario)
@@ -159,6 +161,37 @@ test "whatever a player has sent, they're sent away with their wardrobe" (
     goodbye = if is_shutdown { "The reef is closing" } else { "You were silent for too long" }
     expect receive("ann") == "{keepsake}! {goodbye}.\n"
   })
+}
+
+// Sends this on a new connection and ends its input, as Ctrl-D may, but reads on until it's closed.
+fn send_and_end(input: Str) -> Text {
+  client = net.connect("127.0.0.1", 8090)
+  client.add(input.bytes)
+  Net.shutdown(client)
+
+  var heard = List<u8>()
+  while client.next() is some(bytes) { heard.extend(bytes) }
+  heard.utf8_lossy()
+}
+
+const greeting = "A Few Patches of Skin\nWhat is your name?\n"
+
+test "a player who ends their input gets their replies, and then one farewell" with scenarios {
+  with_server(() => {
+    stripy = "design stripy 1 all chalk, 2 b2:e5 coral|slate"
+    heard = send_and_end("ann\n{stripy}\n{each("forget stripy", "quit\n")}")
+    expect heard == greeting + help.welcome("ann") + """
+      Kept stripy, with 2 of 5 patches.
+      Paste these in next time:
+      {stripy}, 3 none, 4 none, 5 none
+      You leave with 0 crabs. Goodbye.
+
+      """
+  })
+}
+
+test "a client that ends its input before it has a name gets no farewell" with scenarios {
+  with_server(() => { expect send_and_end(each("", "ann")) == greeting })
 }
 
 test "color codes are sent only to a player who asks for them" with scenarios {
