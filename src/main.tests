@@ -194,6 +194,48 @@ test "a client that ends its input before it has a name gets no farewell" with s
   with_server(() => { expect send_and_end(each("", "ann")) == greeting })
 }
 
+type Line = design(u8) | forget | blank | long_reply | padded(LineSize) | quit
+type Lines = List<Line> where it.size <= 8
+
+fn line_text(line: Line) -> Text {
+  match line {
+    :design(number) => "design d{number % 3} {number % 5 + 1} all moss"
+    :forget => "forget d0"
+    :blank => ""
+    :long_reply => "help"
+    :padded(size) => "{" ".repeat(size)}design wide 1 all sand"
+    :quit => "quit"
+  }
+}
+
+test "whatever a player has sent, ending their input is like a quit after their last whole line" (
+  lines: Lines,
+  unfinished: Line,
+) with scenarios {
+  with_server(() => {
+    whole = "ann\n{lines.map(line => "{line_text(line)}\n").join("")}"
+    on_quitting = send_and_end("{whole}quit\n")
+    expect on_quitting.count("Goodbye.") == 1
+    expect send_and_end(whole + line_text(unfinished)) == on_quitting
+  })
+}
+
+test "players who end their input at the same time each get their own farewell, last"
+    with scenarios {
+  with_server(() => {
+    players = ["ann", "bo", "cy"]
+    heard = simulate(
+      only: [],
+      () => tasks.map(players, it => send_and_end("{it}\ndesign {it} 1 all moss\nsell {it} 0\n")),
+    )
+
+    for at, name in players {
+      expect heard[at].contains("Listed as number") and heard[at].count("Goodbye.") == 1
+      expect heard[at].ends_with(keepsake.replace("mine", name))
+    }
+  })
+}
+
 test "color codes are sent only to a player who asks for them" with scenarios {
   with_server(() => {
     join("ann")
