@@ -43,4 +43,5 @@ The in-game `rules` and `help` (src/help.stet) give the numbers for sight, alarm
 - Input is read as lower case. A name is 1 to 16 letters, digits or dashes, and is anyone's once its player has left.
 - The limits are 200 players, 512 bytes in a line, 60 steps in a plan, and 50 disguises and 5 listings each. At most five arrivals, departures, listings and changes of price are announced in a tick. There's no quota for each address, so one client can take many places, or use up those announcements.
 - Nothing outlasts a connection, but the same seed always grows the same reef.
-- A client has a minute in all to give a name, and is sent away if it sends too long a line for one. A player who is silent for an hour is sent away. Then, and at a shutdown, they're sent their wardrobe, but a dropped connection loses it.
+- A client has a minute in all to give a name, and is sent away if it sends too long a line for one. A player who is silent for an hour is sent away.
+- A player who ends their input gets the replies to their whole lines, and then the farewell that `quit` gives, once. An unfinished last line isn't carried out. A client that hasn't given a name gets no farewell.

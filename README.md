@@ -5,7 +5,10 @@ You're an octopus on a shared reef, catching crabs while groupers patrol overhea
     stet build
     tmp/main --listen 127.0.0.1:7000
 
-Players connect with any line client, such as `nc 127.0.0.1 7000`. `--tick 2s` sets the pace, and `--seed 1` chooses the reef. There are no accounts, and nothing is saved: `quit` prints your disguises as lines to paste in next time.
+Players connect with any line client, such as `nc 127.0.0.1 7000`. `--tick 2s` sets the pace, and `--seed 1` chooses the reef. There are no accounts, and nothing is saved, so a farewell prints your disguises as lines to paste in next time.
+
+- **You get your wardrobe** if you type `quit`, end your input but go on reading (as some clients do on Ctrl-D), or are silent for an hour. So does everyone if the server is stopped by SIGTERM or SIGINT (Ctrl-C).
+- **You lose it** if you close or kill your client, your connection breaks, or your client stops reading and holds up the server's output for a minute. So does everyone if the server crashes, or gets SIGKILL or SIGHUP, as when its terminal closes. A second Ctrl-C stops it at once, and loses any that it has yet to send.
 
 ## Playing
 

@@ -58,8 +58,9 @@ pub fn handle_connection(edit connection: listener.Connection) {
   connection.idle_timeout = 1h
 
   play(edit connection, seat) catch reason {
-    // Nothing is saved, so a player who is sent away gets their wardrobe to take along.
-    if reason is :idle | :draining {
+    // Nothing is saved, so a player who may still be reading gets their wardrobe to take along.
+    // `:closed` only means that their input has ended.
+    if reason is :idle | :draining | :closed {
       connection.send(shared_state.read(Shared, game => views.farewell(game, seat.name)))
       connection.flush()
       connection.mark_idle()
