@@ -216,6 +216,38 @@ test "try refuses orders that the plan has no room for" {
   expect run(edit game, edit session, "try go e").contains("go 31")
 }
 
+// ## Undoing
+
+const stripy = "design stripy 1 all chalk, 2 b2:e5 coral|slate"
+
+test "a bought disguise that's overwritten can be brought back" {
+  var game = Game(1), ann = Session { name: "ann" }, bob = Session { name: "bob" }
+  for name in ["ann", "bob"] { game.join(name) }
+  for line in [stripy, "sell stripy 0"] { _ = run(edit game, edit ann, line) }
+  for line in ["market", "buy 1 mine"] { _ = run(edit game, edit bob, line) }
+
+  undo = "design mine 1 all chalk, 2 b2:e5 coral|slate, 3 none, 4 none, 5 none"
+  expect run(edit game, edit bob, "save mine")
+    == "Kept mine, with 0 of 5 patches.\nTo undo: {undo}\n"
+  expect run(edit game, edit bob, undo)
+    == "Kept mine, with 2 of 5 patches.\nTo undo: design mine 1 none, 2 none, 3 none, 4 none, 5 none\n"
+  expect run(edit game, edit bob, "show mine 31").starts_with("Against rock 31: 0 edges.")
+}
+
+test "there's nothing to undo for a new or unchanged disguise, and a sketch is undone first" {
+  var game = Game(1), session = Session { name: "ann" }
+  game.join("ann")
+  for _ in 0..2 {
+    expect run(edit game, edit session, stripy) == "Kept stripy, with 2 of 5 patches.\n"
+  }
+
+  expect run(edit game, edit session, "sketch stripy 23").lines()[..3] == [
+    "Kept stripy, with 4 of 5 patches.",
+    "To undo: {stripy}, 3 none, 4 none, 5 none",
+    "Against rock 23: 0 edges.",
+  ]
+}
+
 // ## Forecasts
 
 type Visit { game: Game, session: Session }
