@@ -1,6 +1,7 @@
 // Plays whole games of generated commands, through the same function as a client's lines.
 import ./groupers
 import ./skin { Change }
+import ./wardrobe { Wardrobe }
 
 type Who = ann | bo
 type Label = a | b
@@ -14,6 +15,8 @@ type Move =
   | paint(Who, Change)
   | visit(Who, Place)
   | sketch(Who, Label, Place)
+  | design(Who, Label, Change)
+  | save(Who, Label)
   | wear(Who, Label)
   | sell(Who, Label, Small)
   | price(Who, Small, Small)
@@ -26,7 +29,26 @@ const vocabulary: List<Text> = """
   .map(word => copy word)
 
 fn play(edit game: Game, edit sessions: [Session], who: Who, line: Str) {
-  _ = run(edit game, edit sessions[Int(who)], line) catch _ { "refused" }
+  before = copy game.wardrobe(who.name)
+  reply = run(edit game, edit sessions[Int(who)], line) catch _ { "refused" }
+  check_undo(reply, before, game, who.name)
+}
+
+// A reply offers an undo exactly if a disguise was changed, and typing it brings the old one back.
+fn check_undo(reply: Str, before: Wardrobe, game: Game, name: Name) {
+  changed = before.disguises.filter_map((label, was) => {
+    if game.wardrobe(name).disguises.get(label) is some(it) and it != was { label } else { none }
+  })
+
+  expect reply.count("To undo") == changed.size
+  for label in changed {
+    undo = reply.lines()[1].strip_prefix("To undo: ") else panic("the undo isn't the second line")
+    expect undo.starts_with("design {label} ") and before.listing().lines().has(undo)
+
+    var undone = copy game, session = Session { name }
+    _ = run(edit undone, edit session, undo)
+    expect undone.wardrobe(name).disguises == before.disguises
+  }
 }
 
 fn tick_and_check(edit game: Game) {
@@ -68,6 +90,8 @@ test "whatever players type, the rules hold and nothing panics" (moves: List<Mov
       :paint(who, change) => (who, "paint {notation.change_text(change)}")
       :visit(who, place) => (who, "go {place}; blend")
       :sketch(who, label, place) => (who, "sketch {label.name} {place}")
+      :design(who, label, change) => (who, "design {label.name} {notation.change_text(change)}")
+      :save(who, label) => (who, "save {label.name}")
       :wear(who, label) => (who, "wear {label.name}")
       :sell(who, label, price) => (who, "sell {label.name} {price}")
       :price(who, number, price) => (who, "price {number} {price}")
@@ -246,6 +270,18 @@ test "there's nothing to undo for a new or unchanged disguise, and a sketch is u
     "To undo: {stripy}, 3 none, 4 none, 5 none",
     "Against rock 23: 0 edges.",
   ]
+}
+
+test "any disguise can be brought back after any way of changing it" (
+  kept: Skin,
+  change: Change,
+  place: Place,
+) {
+  var game = Game(1), sessions = [Session { name: "ann" }]
+  game.join("ann")
+  game.keep_disguise("ann", "it", kept)
+  line = each("save it", "design it {notation.change_text(change)}", "sketch it {place}")
+  play(edit game, edit sessions, :ann, line)
 }
 
 // ## Forecasts
