@@ -18,6 +18,7 @@
 12. A line is refused as unsafe only if no lengths that fit would be safe.
 13. Only its seller can change a listing's price.
 14. Changing a price moves no crabs, and changes no disguise and no other listing.
+15. Typing the line after `To undo: ` brings the old disguise back exactly.
 
 ## Other rules
 The in-game `rules` and `help` (src/help.stet) give the numbers for sight, alarm and crabs, and the commands.
@@ -39,7 +40,7 @@ The in-game `rules` and `help` (src/help.stet) give the numbers for sight, alarm
 - A listing is a copy, which any number of players can buy. Buyers see how well it matches, but not its patches. A price of 0 makes it a gift, and the seller isn't told who takes it.
 - `price` sets a listing's price to any that `sell` accepts, and takes no tick. The listing keeps its number, name and copy, and earlier purchases stand. It's announced unless the price is the same, and the price changes even if the announcement doesn't fit. It's refused as `unsell` is for the number, and as `sell` is for the price.
 - `buy` charges the present price. It's refused if the listing has been cheaper than that since I last typed `market`, for any rock, or since I arrived if I haven't. Any other reason to refuse it is given first. News of a price never comes after a `market` that shows a later one.
-- `save`, `design` and `sketch` change a disguise of the same name. `buy` refuses to.
+- `save`, `design` and `sketch` change a disguise of the same name. If any of its five slots changes, the line straight after `Kept …` is `To undo: ` and the old disguise, as `wardrobe` listed it. `buy` refuses to change one.
 - Input is read as lower case. A name is 1 to 16 letters, digits or dashes, and is anyone's once its player has left.
 - The limits are 200 players, 512 bytes in a line, 60 steps in a plan, and 50 disguises and 5 listings each. At most five arrivals, departures, listings and changes of price are announced in a tick. There's no quota for each address, so one client can take many places, or use up those announcements.
 - Nothing outlasts a connection, but the same seed always grows the same reef.

@@ -26,7 +26,9 @@ Type a name, and then `rules` and `help`. `color on` is worth it if your termina
     price 1 2
     why
 
-`blend`, `sketch` and `hint` use the helper, which doesn't know about stripes. It needs four patches for rock 31, where `stripy` needs two. `try` shows how a sequence would look at each tick. Since the groupers' rounds are fixed, it also forecasts who will be watching and what your alarm will be, if you plan it now:
+`blend`, `sketch` and `hint` use the helper, which doesn't know about stripes. It needs four patches for rock 31, where `stripy` needs two. If `save`, `design` or `sketch` changes a disguise that you already have, the reply has a line `To undo: design …`, and typing that `design` brings the old one back.
+
+`try` shows how a sequence would look at each tick. Since the groupers' rounds are fixed, it also forecasts who will be watching and what your alarm will be, if you plan it now:
 
     tick  step                       rock  edges  alarm from 2, 1  watcher,   alarm
                                                   or 0 rocks away  distance   after
@@ -91,7 +93,7 @@ The first three rules assume that the game looks ahead from the right tick. For 
 - A purchase goes through exactly when the listing is someone else's and is at that lowest price, and the buyer has the banked crabs, room in their wardrobe and an unused name for it. The buyer gets the listed disguise and loses none, the seller gets the listed price from the buyer, and nobody else is touched.
 - Whatever a player types, crabs move only as a listing's price, from that player to its seller, for a copy of its disguise.
 
-The rest is only tested too. That includes growing the reef, reading `lurk` and turning `go` and `wear` into steps, the order of news and replies, players who act at the same time, and a full server of 200. Generated tests compare the market with a plain one, compare lurks with trying every length, and play out what `try` and `hint` print.
+The rest is only tested too. That includes growing the reef, reading `lurk` and turning `go` and `wear` into steps, the order of news and replies, farewells, the lines that undo a change to a disguise, players who act at the same time, and a full server of 200. Generated tests compare the market with a plain one, compare lurks with trying every length, and play out what `try` and `hint` print.
 
 ## The code
 

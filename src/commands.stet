@@ -13,6 +13,7 @@ import ./refusal { Refusal }
 import ./rehearsal
 import ./skin { Skin }
 import ./views
+import ./wardrobe
 
 // What a connection remembers between lines.
 pub data Session {
@@ -211,12 +212,18 @@ fn show(game: Game, session: Session, label: Str, place: Place) -> Text {
   views.look(game, game.wardrobe(session.name).get(names.parse(label)), place, session.ink)
 }
 
-// Replaces a disguise with what `rework` makes of it.
+// Replaces a disguise with what `rework` makes of it, and says how to get the old one back.
 fn keep(edit game: Game, name: Name, word: Str, rework: fn(Skin) -> Skin fails Refusal) -> Text {
   label = names.parse(word)
   disguise = rework(game.wardrobe(name).get_or_bare(label))
+  undo = if game.wardrobe(name).disguises.get(label) is some(was) and was != disguise {
+    "To undo: {wardrobe.design_line(label, was)}"
+  } else {
+    ""
+  }
+
   game.keep_disguise(name, label, disguise)
-  "Kept {label}, with {disguise.patch_count()} of {skin.max_patches} patches.\n"
+  "Kept {label}, with {disguise.patch_count()} of {skin.max_patches} patches.\n{undo}"
 }
 
 fn sketch(edit game: Game, session: Session, label: Str, place: Place) -> Text {

@@ -33,10 +33,11 @@ pub fn Wardrobe.forget(edit self, name: Name) {
 
 // Lists the disguises as the commands that would make them again.
 pub fn Wardrobe.listing(self) -> Text {
-  @disguises
-    .map((name, disguise) => "design {name} {notation.skin_text(disguise)}\n")
-    .sorted()
-    .join("")
+  @disguises.map((name, disguise) => design_line(name, disguise)).sorted().join("")
+}
+
+pub fn design_line(name: Name, disguise: Skin) -> Text {
+  "design {name} {notation.skin_text(disguise)}\n"
 }
 
 test "a full wardrobe takes no new disguise, but an old one can be changed" {
