@@ -348,6 +348,21 @@ test "a verdict says what keeping still at the end would do" {
   expect visit.send("try go 32; go den").contains("\nYou get through, with an alarm of 42.\n")
 }
 
+test "a verdict foretells a spotting that comes long after the last step" {
+  var visit = Visit()
+  _ = visit.send("forget s")
+  _ = visit.send("sketch s 54")
+  later = "If you then keep still, Mabel spots you 77 ticks from now.\n"
+  expect visit.send("try wear s; wait 1; go 54; paint 5 a1:b1 plum")
+    .contains("\nYou get through, with an alarm of 40. {later}")
+
+  _ = visit.send("do")
+  visit.pass(76)
+  expect not visit.game.take_news("ann").contains("spots you")
+  visit.pass(1)
+  expect visit.game.take_news("ann").contains("Mabel spots you!")
+}
+
 test "a forecast allows for the present alarm and plan, and its verdict counts from now" {
   var visit = Visit()
   _ = visit.send("go 34")
