@@ -1,4 +1,6 @@
 // Plays whole games of generated commands, through the same function as a client's lines.
+import random { Rng }
+import ./forecast { Spotting }
 import ./groupers
 import ./skin { Change }
 import ./wardrobe { Wardrobe }
@@ -552,4 +554,61 @@ test "the printed forecast comes true, and a lurk keeps its promise, whatever an
 
   expect shown.contains("You get through, with an alarm of {visit.game.octopus("ann").alarm}.")
   expect not planned.contains("Warning")
+}
+
+// ## Keeping still
+
+// Gives a copy of the octopus real ticks, through its plan and three of the groupers' full cycles.
+fn Visit.fate(self) -> Spotting? {
+  var me = copy @game.octopus("ann")
+  for ticks in 1..=60 + 3 * 480 {
+    if me.tick(@game.reef, @game.now + ticks).sighting is some(seen) and seen.is_spotted {
+      return Spotting { grouper: seen.watcher.grouper, place: seen.pose.place, ticks }
+    }
+  }
+
+  none
+}
+
+fn if_still(fate: Spotting) -> Text {
+  "If you then keep still, {fate.grouper.title} spots you {fate.ticks.with_noun("tick", "ticks")} from now."
+}
+
+// Orders that end on a rock with 15 to 24 edges showing, which the groupers may be slow to spot.
+fn Visit.near_miss(edit self, edit rng: Rng) -> Text {
+  @pass(rng.below(480))
+  place: Place = 10 * rng.between(1, 5) + rng.between(1, 5)
+  _ = @send("sketch it {place}")
+  for _ in 0..20 {
+    if 15 <= Pose { place, skin: @game.wardrobe("ann").get("it") }.glare(@game.reef) <= 24 { break }
+    corners = [0, 1].map(_ => notation.cell_text(rng.below(8), rng.below(6)))
+    _ = @send("design it 5 {corners.join(":")} plum")
+  }
+
+  "wear it; wait {rng.below(10)}; go {place}"
+}
+
+test "what's foretold of keeping still is what really happens, however far off" {
+  var rng = random.new(each(1, 2, 3)), late = 0, safe = 0
+  for _ in 0..200 {
+    var visit = Visit()
+    line = visit.near_miss(edit rng)
+    shown = visit.send("try {line}")
+    _ = visit.send("do")
+
+    verdict = shown.lines()[shown.lines().size - 2]
+    match visit.fate() {
+      none => {
+        expect verdict.starts_with("You get through") and not verdict.contains("spots you")
+        safe += 1
+      }
+      some(fate) if fate.ticks <= visit.plan_size() => expect verdict == "{fate.words()}."
+      some(fate) => {
+        expect verdict.starts_with("You get through") and verdict.ends_with(". {if_still(fate)}")
+        if fate.ticks > visit.plan_size() + 60 { late += 1 }
+      }
+    }
+  }
+
+  expect late >= 3 and safe >= 10
 }
