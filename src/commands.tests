@@ -589,8 +589,9 @@ fn Visit.near_miss(edit self, edit rng: Rng) -> Text {
 }
 
 test "what's foretold of keeping still is what really happens, however far off" {
-  var rng = random.new(each(1, 2, 3)), late = 0, safe = 0
-  for _ in 0..200 {
+  set_time_limit(120s)
+  var rng = random.new(1), late = 0, safe = 0
+  for _ in 0..1000 {
     var visit = Visit()
     line = visit.near_miss(edit rng)
     shown = visit.send("try {line}")

@@ -58,6 +58,34 @@ pub fn of(me: Octopus, later: [Step], reef: Reef, now: Size) -> Forecast {
   ahead
 }
 
+// Looks past those steps too, as the octopus keeps still. It's none only if that's safe for ever.
+pub fn first_spotting(me: Octopus, later: [Step], reef: Reef, now: Size) -> Spotting? {
+  ahead = of(me, later, reef, now)
+  if ahead.spotting is not none { return ahead.spotting }
+
+  var pose = me.planned_pose()
+  for step in later { pose = pose.after(step) }
+  glare = pose.glare(reef)
+
+  var alarm: Alarm = ahead.outlooks.last()?.alarm else me.alarm, ticks = ahead.outlooks.size
+  loop {
+    before = alarm
+    for _ in 0..groupers.cycle {
+      ticks += 1
+      watcher = groupers.watcher(pose.place, now + ticks)
+      level = alarm_after(alarm, rise(glare, :wait, watcher))
+      if watcher is some(it) and level == octopus.alarm_limit {
+        return Spotting { grouper: it.grouper, place: pose.place, ticks }
+      }
+
+      alarm = level
+    }
+
+    // Each cycle brings the same watchers, and a lower alarm is never worse.
+    if alarm <= before { return none }
+  }
+}
+
 // What a step adds to the alarm, if it leaves this many edges showing.
 pub fn rise(glare: Size, step: Step, watcher: Watcher?) -> Int {
   if watcher is some(it) { groupers.suspicion(glare, step is :swim(_), it.distance) } else { 0 }
@@ -75,6 +103,11 @@ pub fn alarm_after(alarm: Alarm, added: Int) -> Level {
 
 pub fn Spotting.words(self) -> Text {
   "{@grouper.title} spots you on {places.title(@place)} in {@ticks.with_noun("tick", "ticks")}"
+}
+
+// For a spotting that comes after the last step.
+pub fn Spotting.words_if_still(self) -> Text {
+  "If you then keep still, {@grouper.title} spots you {@ticks.with_noun("tick", "ticks")} from now"
 }
 
 // ## Terms for claims

@@ -3,6 +3,9 @@ import ./places { Place }
 
 const ticks_per_rock = 4
 
+// The groupers' rounds together repeat after this many ticks.
+pub const cycle = 480
+
 pub const sight_range = 2
 pub type Distance = Int where 0 <= it <= sight_range
 

@@ -5,6 +5,10 @@ test "a grouper never jumps" (grouper: Grouper, now: u32) {
   expect places.distance(grouper.place(now), grouper.next_place(now)) == 1
 }
 
+test "the rounds together repeat with each cycle" (place: Place, now: u32) {
+  expect watcher(place, Int(now) + cycle) == watcher(place, now)
+}
+
 test "every rock but the den is watched at some times, and not at others" {
   place: Place = each(10..60)
   watched = List.filled_by(1000, now => watcher(place, now) is not none)

@@ -11,9 +11,6 @@ import ./reef { Reef }
 // 2 rocks away.
 data Row { step: Step, place: Place, glare: Size, alarms: [Int; 3] }
 
-// How far past the last step a verdict looks.
-const ticks_to_linger = 60
-
 // Shows the steps as they'd go if they were added to the plan now.
 pub fn rows(me: Octopus, steps: [Step], reef: Reef, now: Size) -> Text {
   outlooks = forecast.of(me, steps, reef, now).outlooks
@@ -21,15 +18,12 @@ pub fn rows(me: Octopus, steps: [Step], reef: Reef, now: Size) -> Text {
 }
 
 pub fn verdict(me: Octopus, steps: [Step], reef: Reef, now: Size) -> Text {
-  end = me.plan.size + steps.size
-  ahead = forecast.of(me, steps + List.filled(ticks_to_linger, Step.wait), reef, now)
-  if ahead.spotting is some(it) and it.ticks <= end { return "{it.words()}.\n" }
+  ahead = forecast.of(me, steps, reef, now)
+  if ahead.spotting is some(it) { return "{it.words()}.\n" }
 
-  alarm = ahead.outlooks[..end].last()?.alarm else me.alarm
-  through = "You get through, with an alarm of {alarm}."
-  spotting = ahead.spotting else return "{through}\n"
-  wait = spotting.ticks.with_noun("tick", "ticks")
-  "{through} If you then keep still, {spotting.grouper.title} spots you {wait} from now.\n"
+  through = "You get through, with an alarm of {ahead.outlooks.last()?.alarm else me.alarm}."
+  spotting = forecast.first_spotting(me, steps, reef, now) else return "{through}\n"
+  "{through} {spotting.words_if_still()}.\n"
 }
 
 fn rows_for(start: Pose, steps: [Step], reef: Reef) -> List<Row> {
