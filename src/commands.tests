@@ -358,7 +358,7 @@ test "a verdict foretells a spotting that comes long after the last step" {
   expect visit.send("try wear s; wait 1; go 54; paint 5 a1:b1 plum")
     .contains("\nYou get through, with an alarm of 40. {later}")
 
-  _ = visit.send("do")
+  expect visit.send("do") == "Planned 13 steps.\n{later}"
   visit.pass(76)
   expect not visit.game.take_news("ann").contains("spots you")
   visit.pass(1)
@@ -557,6 +557,36 @@ test "the printed forecast comes true, and a lurk keeps its promise, whatever an
 }
 
 // ## Keeping still
+
+test "orders that get through say so if keeping still afterward gets the player spotted" {
+  var visit = Visit()
+  line = each("lurk; go 32", "do")
+  _ = visit.send("try lurk; go 32")
+  expect visit.send(line)
+    == "Planned 2 steps.\nYou lurk for 0 ticks.\nIf you then keep still, Mabel spots you 3 ticks from now.\n"
+
+  visit = Visit()
+  expect visit.send("go 31")
+    == "Planned 1 step.\nIf you then keep still, Mabel spots you 38 ticks from now.\n"
+
+  visit = Visit()
+  expect visit.send("go 32; wait 1")
+    == "Planned 3 steps.\nWarning: Mabel spots you on rock 32 in 3 ticks.\n"
+}
+
+test "nothing is foretold to a player who will be noticed, but never spotted" {
+  var visit = Visit()
+  _ = visit.send("forget s")
+  _ = visit.send("sketch s 22")
+  expect visit.send("wear s; lurk; go 22") == "Planned 8 steps.\nYou lurk for 0 ticks.\n"
+  expect visit.fate() is none
+  visit.pass(100)
+  expect visit.game.take_news("ann").count("eyes you") > 5
+  expect visit.send("look").starts_with("Against rock 22: 17 edges.")
+
+  visit = Visit()
+  expect visit.send("go 31; blend") == "Planned 5 steps.\n"
+}
 
 // Gives a copy of the octopus real ticks, through its plan and three of the groupers' full cycles.
 fn Visit.fate(self) -> Spotting? {
