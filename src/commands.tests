@@ -31,9 +31,12 @@ const vocabulary: List<Text> = """
   .map(word => copy word)
 
 fn play(edit game: Game, edit sessions: [Session], who: Who, line: Str) {
-  before = copy game.wardrobe(who.name)
+  before = copy game.players.at(who.name)
   reply = run(edit game, edit sessions[Int(who)], line) catch _ { "refused" }
-  check_undo(reply, before, game, who.name)
+  check_undo(reply, before.wardrobe, game, who.name)
+  if reply.starts_with("Planned") or game.octopus(who.name).plan.size > before.octopus.plan.size {
+    check_warning(reply, game, who.name)
+  }
 }
 
 // A reply offers an undo exactly if a disguise was changed, and typing it brings the old one back.
@@ -579,7 +582,7 @@ test "nothing is foretold to a player who will be noticed, but never spotted" {
   _ = visit.send("forget s")
   _ = visit.send("sketch s 22")
   expect visit.send("wear s; lurk; go 22") == "Planned 8 steps.\nYou lurk for 0 ticks.\n"
-  expect visit.fate() is none
+  expect fate_of(visit.game, "ann") is none
   visit.pass(100)
   expect visit.game.take_news("ann").count("eyes you") > 5
   expect visit.send("look").starts_with("Against rock 22: 17 edges.")
@@ -589,10 +592,10 @@ test "nothing is foretold to a player who will be noticed, but never spotted" {
 }
 
 // Gives a copy of the octopus real ticks, through its plan and three of the groupers' full cycles.
-fn Visit.fate(self) -> Spotting? {
-  var me = copy @game.octopus("ann")
+fn fate_of(game: Game, name: Name) -> Spotting? {
+  var me = copy game.octopus(name)
   for ticks in 1..=60 + 3 * 480 {
-    if me.tick(@game.reef, @game.now + ticks).sighting is some(seen) and seen.is_spotted {
+    if me.tick(game.reef, game.now + ticks).sighting is some(seen) and seen.is_spotted {
       return Spotting { grouper: seen.watcher.grouper, place: seen.pose.place, ticks }
     }
   }
@@ -602,6 +605,18 @@ fn Visit.fate(self) -> Spotting? {
 
 fn if_still(fate: Spotting) -> Text {
   "If you then keep still, {fate.grouper.title} spots you {fate.ticks.with_noun("tick", "ticks")} from now."
+}
+
+// The reply to orders ends with the spotting that's really coming, and tells of no other.
+fn check_warning(reply: Str, game: Game, name: Name) {
+  fate = fate_of(game, name)
+  expect reply.count("spots you") == if fate is none { 0 } else { 1 }
+  if fate is some(it) {
+    is_in_plan = it.ticks <= game.octopus(name).plan.size
+    expect reply.ends_with(
+      if is_in_plan { "\nWarning: {it.words()}.\n" } else { "\n{if_still(it)}\n" }
+    )
+  }
 }
 
 // Orders that end on a rock with 15 to 24 edges showing, which the groupers may be slow to spot.
@@ -625,10 +640,10 @@ test "what's foretold of keeping still is what really happens, however far off" 
     var visit = Visit()
     line = visit.near_miss(edit rng)
     shown = visit.send("try {line}")
-    _ = visit.send("do")
+    check_warning(visit.send("do"), visit.game, "ann")
 
     verdict = shown.lines()[shown.lines().size - 2]
-    match visit.fate() {
+    match fate_of(visit.game, "ann") {
       none => {
         expect verdict.starts_with("You get through") and not verdict.contains("spots you")
         safe += 1
