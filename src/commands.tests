@@ -317,9 +317,10 @@ test "orders that will get a player spotted are planned, with a warning" {
   expect visit.plan_size() == 15
 }
 
-test "a warning covers the earlier plan and the last step, but not keeping still afterward" {
+test "a warning covers the earlier plan and the last step, and takes the place of any other" {
   var visit = Visit()
-  expect visit.send("go 35") == "Planned 5 steps.\n"
+  expect visit.send("go 35")
+    == "Planned 5 steps.\nIf you then keep still, Bruno spots you 10 ticks from now.\n"
   expect visit.send("go 36") == "Planned 1 step.\nWarning: Bruno spots you on rock 36 in 6 ticks.\n"
 
   visit.pass(5)

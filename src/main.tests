@@ -430,7 +430,8 @@ test "a rehearsal outlasts the refusal of any other line" with scenarios {
     join("ann")
     _ = send("ann", "try go 31")
     expect send("ann", each("go w", "t", "trying", "wait; ".repeat(100))).starts_with("! ")
-    expect send("ann", "do") == "Planned 1 step.\n"
+    expect send("ann", "do")
+      == "Planned 1 step.\nIf you then keep still, Mabel spots you 38 ticks from now.\n"
   })
 }
 

@@ -96,12 +96,14 @@ pub fn plan(game: Game, name: Name) -> Text {
   "{steps.map(orders.step_text).join("; ")}\n"
 }
 
-// It's empty unless the player's plan will get them spotted.
+// It's empty unless the player will be spotted, during their plan or by keeping still after it.
 pub fn warning(game: Game, name: Name) -> Text {
   claim result.is_empty()
     == forecast.is_safe(game.octopus(name), game.octopus(name).plan, game.reef, game.now)
 
-  spotting = forecast.of(game.octopus(name), [], game.reef, game.now).spotting else return ""
+  me = game.octopus(name)
+  spotting = forecast.first_spotting(me, [], game.reef, game.now) else return ""
+  if spotting.ticks > me.plan.size { return "{spotting.words_if_still()}.\n" }
   "Warning: {spotting.words()}.\n"
 }
 
