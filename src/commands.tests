@@ -592,6 +592,17 @@ test "nothing is foretold to a player who will be noticed, but never spotted" {
   expect visit.send("go 31; blend") == "Planned 5 steps.\n"
 }
 
+test "stop drops the plan, and warns each time if keeping still gets the player spotted" {
+  var visit = Visit()
+  expect visit.send("stop") == "You keep still.\n"
+  expect visit.send("lurk; go 32; go den") == "Planned 4 steps.\nYou lurk for 0 ticks.\n"
+  visit.pass(2)
+  for _ in 0..2 {
+    expect visit.send("stop") == "You keep still.\nWarning: Mabel spots you on rock 32 in 1 tick.\n"
+    expect visit.plan_size() == 0
+  }
+}
+
 // Gives a copy of the octopus real ticks, through its plan and three of the groupers' full cycles.
 fn fate_of(game: Game, name: Name) -> Spotting? {
   var me = copy game.octopus(name)

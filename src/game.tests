@@ -1,3 +1,4 @@
+import ./commands { Session }
 import ./helper
 import ./notation
 import ./refusal { Refusal }
@@ -121,6 +122,28 @@ test "a player is told when a grouper comes in sight, and when the last one has 
   }
 
   expect all_clears >= 3
+}
+
+test "stop warns of a spotting that's hundreds of ticks off" {
+  var game = game_with(["ann"]), session = Session { name: "ann" }
+  game.run(19)
+  for line in ["sketch it 45", "design it 5 f4:f6 coral", "wear it; go 40 45"] {
+    _ = commands.run(edit game, edit session, line)
+  }
+
+  // Bruno would notice 18 edges in tick 19, so it gets there with the groupers held at their start.
+  while not game.octopus("ann").plan.is_empty() {
+    _ = game.players.at_to_edit("ann").octopus.tick(game.reef, 0)
+  }
+
+  me = copy game.octopus("ann")
+  expect me.pose.place == 45 and me.pose.glare(game.reef) == 18 and me.alarm == 0
+  expect commands.run(edit game, edit session, "stop")
+    == "You keep still.\nWarning: Bruno spots you on rock 45 in 253 ticks.\n"
+  game.run(252)
+  expect not game.take_news("ann").contains("spots you")
+  game.run(1)
+  expect game.take_news("ann").contains("Bruno spots you!")
 }
 
 const mossy: Skin = notation.parse_skin("1 all moss")
