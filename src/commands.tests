@@ -16,6 +16,7 @@ type Move =
   | words(Who, List<u8>)
   | paint(Who, Change)
   | visit(Who, Place)
+  | stop(Who)
   | sketch(Who, Label, Place)
   | design(Who, Label, Change)
   | save(Who, Label)
@@ -34,7 +35,8 @@ fn play(edit game: Game, edit sessions: [Session], who: Who, line: Str) {
   before = copy game.players.at(who.name)
   reply = run(edit game, edit sessions[Int(who)], line) catch _ { "refused" }
   check_undo(reply, before.wardrobe, game, who.name)
-  if reply.starts_with("Planned") or game.octopus(who.name).plan.size > before.octopus.plan.size {
+  has_new_plan = game.octopus(who.name).plan != before.octopus.plan
+  if has_new_plan or reply.starts_with("Planned") or reply.starts_with("You keep still") {
     check_warning(reply, game, who.name)
   }
 }
@@ -94,6 +96,7 @@ test "whatever players type, the rules hold and nothing panics" (moves: List<Mov
       :words(who, picks) => (who, picks.map(pick => vocabulary[pick % vocabulary.size]).join(" "))
       :paint(who, change) => (who, "paint {notation.change_text(change)}")
       :visit(who, place) => (who, "go {place}; blend")
+      :stop(who) => (who, "stop")
       :sketch(who, label, place) => (who, "sketch {label.name} {place}")
       :design(who, label, change) => (who, "design {label.name} {notation.change_text(change)}")
       :save(who, label) => (who, "save {label.name}")
@@ -619,14 +622,15 @@ fn if_still(fate: Spotting) -> Text {
   "If you then keep still, {fate.grouper.title} spots you {fate.ticks.with_noun("tick", "ticks")} from now."
 }
 
-// The reply to orders ends with the spotting that's really coming, and tells of no other.
+// The reply to orders or a `stop` ends with the spotting that's really coming, and tells of no
+// other.
 fn check_warning(reply: Str, game: Game, name: Name) {
   fate = fate_of(game, name)
   expect reply.count("spots you") == if fate is none { 0 } else { 1 }
   if fate is some(it) {
-    is_in_plan = it.ticks <= game.octopus(name).plan.size
+    is_warned = reply.starts_with("You keep still") or it.ticks <= game.octopus(name).plan.size
     expect reply.ends_with(
-      if is_in_plan { "\nWarning: {it.words()}.\n" } else { "\n{if_still(it)}\n" }
+      if is_warned { "\nWarning: {it.words()}.\n" } else { "\n{if_still(it)}\n" }
     )
   }
 }
@@ -666,6 +670,9 @@ test "what's foretold of keeping still is what really happens, however far off" 
         if fate.ticks > visit.plan_size() + 60 { late += 1 }
       }
     }
+
+    visit.pass(rng.below(visit.plan_size() + 10))
+    check_warning(visit.send("stop"), visit.game, "ann")
   }
 
   expect late >= 3 and safe >= 10
