@@ -19,6 +19,7 @@
 13. Only its seller can change a listing's price.
 14. Changing a price moves no crabs, and changes no disguise and no other listing.
 15. Typing the line after `To undo: ` brings the old disguise back exactly.
+16. If orders are planned, or I `stop`, and the reply foretells no spotting, I'm not spotted until I change my plan.
 
 ## Other rules
 The in-game `rules` and `help` (src/help.stet) give the numbers for sight, alarm and crabs, and the commands.
@@ -29,6 +30,7 @@ The in-game `rules` and `help` (src/help.stet) give the numbers for sight, alarm
 - For the helper, "worse" means more edges that stand out, even with fewer cells wrong. Its "current match" is the one at the end of the plan, so a hint may suit the present rock worse.
 - `try` forecasts each row's watcher and alarm as if the orders were planned now, up to the row that's spotted. Its verdict counts ticks from now, and covers the earlier plan and keeping still afterward. It says who would then spot me and when, however far off that is, unless keeping still is safe for ever.
 - Whenever orders are planned, the reply warns if the plan, old steps included, gets me spotted, even on its last step. Without a `lurk`, they're planned anyway. If the plan gets through but keeping still afterward gets me spotted, however far off, the reply ends with the verdict's sentence about that instead. That changes no lurk's length, and refuses no line.
+- `stop` drops the plan, and warns if keeping still gets me spotted, however far off, and even if nothing was planned.
 - Each `lurk` becomes zero or more ordinary waits. Of the lengths that fit in the plan and keep me from being spotted through the line's last step, those that finish soonest are taken. Ties go to the longest first lurk, then the longest second, and so on.
 - If no lengths are safe, the refusal says that the earlier plan gets me spotted, or else names the first step that no lengths get me past, when the lurks share the room that the plan and the line's other steps leave. It gives that step's rock, and its number among the line's other steps. `try` first shows the rows with every lurk at zero, and gives no verdict. A line whose other steps don't fit is refused for that, with no rows.
 - `do` plans the steps that the last `try` showed, with the lurks where they were, and chooses their lengths afresh, so they're the same if no tick has passed and the plan is the same. It's refused if the other steps would now start from another rock or skin, as they may after `stop`, other orders, an earlier `do` or being spotted, if a change to a disguise would alter them, if the plan has no room for them, or if no lengths are safe any more.

@@ -133,7 +133,7 @@ pub fn run(edit game: Game, edit session: Session, line: Str) -> Text {
     ["plan"] => views.plan(game, name)
     ["stop"] => {
       game.stop(name)
-      "You keep still.\n"
+      "You keep still.\n" + views.stop_warning(game, name)
     }
     ["try", _, ..] => rehearse(game, edit session, words[1..].join(" "))
     ["do"] => confirm(edit game, session)

@@ -107,6 +107,12 @@ pub fn warning(game: Game, name: Name) -> Text {
   "Warning: {spotting.words()}.\n"
 }
 
+// The same for a player who has just been told that they keep still.
+pub fn stop_warning(game: Game, name: Name) -> Text {
+  spotting = forecast.first_spotting(game.octopus(name), [], game.reef, game.now) else return ""
+  "Warning: {spotting.words()}.\n"
+}
+
 // Shows the player as they were when they last caught a grouper's eye.
 pub fn why(game: Game, name: Name, ink: Ink) -> Text {
   // **Explanations.** It's about the skin and the rock of that sighting, and not today's, and it
