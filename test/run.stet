@@ -71,6 +71,28 @@ fn main() {
   for client in clients { _ = hear(client, "spots you!") }
   for client in clients { _ = ask(client, "why", "spotted you from") }
 
+  // A few players hide on a watched rock and keep looking ahead, while another times 50 ticks.
+  busy = clients[1..6]
+  for client in busy {
+    _ = ask(client, "sketch d0 31\nwear d0; lurk; go 31", "plan done")
+  }
+
+  started = Clock.monotonic()
+  for client in busy {
+    client.add("{"stop\nwait 0\ntry wait\n".repeat(1000)}plan\n".bytes)
+  }
+
+  _ = ask(clients[0], "wait 50", "plan done")
+  if Clock.monotonic() - started > 5s { panic("the ticks were held up") }
+  for client in busy {
+    if hear(client, "nothing planned").contains("spots you") { panic("a perfect match was warned") }
+  }
+
+  // A player ends their input partway through a line, and gets back all of a full wardrobe.
+  clients[6].add("forget d0".bytes)
+  Net.shutdown(clients[6])
+  if hear(clients[6], "Goodbye.").count(patches) != 50 { panic("some disguises were lost") }
+
   if exec.stop(server, :term, 10s) is not :exited(0) { panic("the server didn't stop cleanly") }
   _ = hear(clients[0], "design d49 {patches}")
 }
