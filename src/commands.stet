@@ -80,6 +80,11 @@ pub fn run(edit game: Game, edit session: Session, line: Str) -> Text {
       or not ((old game).schedule(me, shown.cues) returns _)
   }
 
+  // **No silent danger.** A line that plans or stops is answered with any spotting that will
+  // follow.
+  claim if succeeds and Game.plan called { result.ends_with(views.warning(game, me)) }
+  claim if succeeds and Game.stop called { result.ends_with(views.stop_warning(game, me)) }
+
   name = session.name
   ink = session.ink
   pose = game.octopus(name).pose

@@ -60,20 +60,36 @@ pub fn of(me: Octopus, later: [Step], reef: Reef, now: Size) -> Forecast {
 
 // Looks past those steps too, as the octopus keeps still. It's none only if that's safe for ever.
 pub fn first_spotting(me: Octopus, later: [Step], reef: Reef, now: Size) -> Spotting? {
-  ahead = of(me, later, reef, now)
-  if ahead.spotting is not none { return ahead.spotting }
+  spec steps = me.plan + later
+  claim (result is none) == is_safe_for_ever(me, steps, reef, now)
+  claim if result is some(it) { it.is_first(me, steps, reef, now) }
+  claim terminates
 
-  var pose = me.planned_pose()
-  for step in later { pose = pose.after(step) }
+  ahead = of(me, later, reef, now)
+  if ahead.spotting is some(it) {
+    prove level_in(it.ticks, me, steps, reef, now) == 100
+    return it
+  }
+
+  var pose = me.pose
+  for step in me.plan + later { pose = pose.after(step) }
+  prove pose == me.pose.after_all(steps)
   glare = pose.glare(reef)
 
   var alarm: Alarm = ahead.outlooks.last()?.alarm else me.alarm, ticks = ahead.outlooks.size
   loop {
+    invariant ticks >= steps.size and alarm == level_in(ticks, me, steps, reef, now)
+    decreases octopus.alarm_limit - alarm
+
     before = alarm
-    for _ in 0..groupers.cycle {
+    spec from = ticks
+    for done in 0..groupers.cycle {
+      invariant ticks == from + done and alarm == level_in(ticks, me, steps, reef, now)
+
       ticks += 1
       watcher = groupers.watcher(pose.place, now + ticks)
       level = alarm_after(alarm, rise(glare, :wait, watcher))
+      prove level == level_in(ticks, me, steps, reef, now)
       if watcher is some(it) and level == octopus.alarm_limit {
         return Spotting { grouper: it.grouper, place: pose.place, ticks }
       }
@@ -82,7 +98,13 @@ pub fn first_spotting(me: Octopus, later: [Step], reef: Reef, now: Size) -> Spot
     }
 
     // Each cycle brings the same watchers, and a lower alarm is never worse.
-    if alarm <= before { return none }
+    if alarm <= before {
+      prove every any_ticks: Size { level_in(any_ticks, me, steps, reef, now) < 100 } by {
+        a_calm_cycle_is_enough(from, any_ticks, me, steps, reef, now)
+      }
+
+      return none
+    }
   }
 }
 
@@ -139,6 +161,30 @@ pub spec fn is_safe(me: Octopus, steps: [Step], reef: Reef, now: Int) -> Bool {
   level_after(me.pose, me.alarm, steps, reef, now) < 100
 }
 
+// Its alarm in so many ticks, if it takes these steps and then keeps still.
+pub spec fn level_in(ticks: Int, me: Octopus, steps: [Step], reef: Reef, now: Int) -> Int {
+  claim result >= 0
+
+  if ticks <= steps.size {
+    return level_after(me.pose, me.alarm, steps[..max(ticks, 0)], reef, now)
+  }
+
+  before = level_in(ticks - 1, me, steps, reef, now)
+  next_level(before, rise_at(me.pose.after_all(steps), :wait, reef, now + ticks))
+}
+
+pub spec fn is_safe_for_ever(me: Octopus, steps: [Step], reef: Reef, now: Int) -> Bool {
+  every ticks: Size { level_in(ticks, me, steps, reef, now) < 100 }
+}
+
+// It has the tick in which the alarm reaches 100, and the rock and the watcher of that tick.
+pub spec fn Spotting.is_first(self, me: Octopus, steps: [Step], reef: Reef, now: Int) -> Bool {
+  level_in(@ticks - 1, me, steps, reef, now) < 100
+    and level_in(@ticks, me, steps, reef, now) == 100
+    and @place == me.pose.after_all(steps[..min(@ticks, steps.size)]).place
+    and @grouper == watcher_at(@place, now + @ticks)?.grouper
+}
+
 spec fn Outlook.is_at_end_of(self, me: Octopus, steps: [Step], reef: Reef, now: Int) -> Bool {
   @alarm == level_after(me.pose, me.alarm, steps, reef, now)
     and @watcher == watcher_at(me.pose.after_all(steps).place, now + steps.size)
@@ -179,6 +225,76 @@ pub proof fn safe_all_along(me: Octopus, steps: [Step], ticks: Int, reef: Reef, 
 
   if ticks < steps.size {
     safe_all_along(me, steps[..steps.size - 1], ticks, reef, now)
+  }
+}
+
+proof fn spotted_for_good(ticks: Int, more: Int, me: Octopus, steps: [Step], reef: Reef, now: Int) {
+  require 0 <= ticks <= more
+  decreases more - ticks
+
+  claim if level_in(ticks, me, steps, reef, now) >= 100 {
+    level_in(more, me, steps, reef, now) >= 100
+  }
+
+  if ticks < more { spotted_for_good(ticks, more - 1, me, steps, reef, now) }
+}
+
+// After a cycle of keeping still that leaves the alarm no higher, no later cycle raises it either.
+proof fn cycles_stay_calm(
+  from: Int,
+  ticks: Int,
+  me: Octopus,
+  steps: [Step],
+  reef: Reef,
+  now: Size,
+) {
+  require steps.size <= from <= ticks
+  require level_in(from + 480, me, steps, reef, now) <= level_in(from, me, steps, reef, now)
+  decreases ticks - from
+
+  claim level_in(ticks + 480, me, steps, reef, now) <= level_in(ticks, me, steps, reef, now)
+
+  if ticks > from {
+    cycles_stay_calm(from, ticks - 1, me, steps, reef, now)
+    pose = me.pose.after_all(steps)
+    prove 0
+        <= rise_at(pose, :wait, reef, now + ticks + 480)
+        <= rise_at(pose, :wait, reef, now + ticks) by {
+      if now + ticks + 480 <= Size.largest() {
+        groupers.watching_repeats(pose.place, now + ticks, now + ticks + 480)
+      }
+    }
+
+    prove level_in(ticks, me, steps, reef, now) == next_level(
+      level_in(ticks - 1, me, steps, reef, now),
+      rise_at(pose, :wait, reef, now + ticks),
+    )
+    prove level_in(ticks + 480, me, steps, reef, now) == next_level(
+      level_in(ticks + 479, me, steps, reef, now),
+      rise_at(pose, :wait, reef, now + ticks + 480),
+    )
+  }
+}
+
+proof fn a_calm_cycle_is_enough(
+  from: Int,
+  ticks: Size,
+  me: Octopus,
+  steps: [Step],
+  reef: Reef,
+  now: Size,
+) {
+  require steps.size <= from
+  require level_in(from + 480, me, steps, reef, now) <= level_in(from, me, steps, reef, now) < 100
+  decreases ticks
+
+  claim level_in(ticks, me, steps, reef, now) < 100
+
+  if ticks <= from + 480 {
+    spotted_for_good(ticks, from + 480, me, steps, reef, now)
+  } else {
+    a_calm_cycle_is_enough(from, ticks - 480, me, steps, reef, now)
+    cycles_stay_calm(from, ticks - 480, me, steps, reef, now)
   }
 }
 
@@ -247,6 +363,88 @@ pub proof fn keeps_to_course(
     == level_after(me.pose, me.alarm, steps[..at + 1], reef, now)
 
   if at > 0 { keeps_to_course(me, later, life, ticked, at - 1, reef, now) }
+
+  one_tick(life[at], ticked[at], reef, now + at + 1)
+}
+
+// **No spotting is left untold.** For as long as its plan isn't changed, an octopus is first
+// spotted in just the tick that was foretold, and never if none was.
+pub proof fn spottings_come_true(
+  me: Octopus,
+  later: [Step],
+  life: [Octopus],
+  ticked: [Octopus],
+  at: Size,
+  reef: Reef,
+  now: Size,
+) {
+  require at < life.size, keeps_its_plan(me, me.plan + later, life, ticked, reef, now)
+
+  spec seen = life[at].next_sighting(reef, now + at + 1)
+  claim if first_spotting(me, later, reef, now) returns foretold {
+    match foretold {
+      some(it) if at + 1 > it.ticks => true
+      some(it) if at + 1 == it.ticks => seen is some(last)
+        and last.is_spotted
+        and last.watcher.grouper == it.grouper
+        and last.pose.place == it.place
+      else => seen?.is_spotted != true
+    }
+  }
+
+  steps = me.plan + later
+  if first_spotting(me, later, reef, now) returns foretold {
+    if foretold is some(it) and at + 1 < it.ticks {
+      spotted_for_good(at + 1, it.ticks - 1, me, steps, reef, now)
+    }
+
+    prove if foretold is none { level_in(at + 1, me, steps, reef, now) < 100 }
+  }
+
+  spotted_for_good(at, at + 1, me, steps, reef, now)
+  if level_in(at, me, steps, reef, now) < 100 {
+    keeps_still_after(me, steps, life, ticked, at, reef, now)
+  }
+}
+
+// It starts as `me` is, with these steps for its plan, and no command then changes that.
+pub spec fn keeps_its_plan(
+  me: Octopus,
+  steps: [Step],
+  life: [Octopus],
+  ticked: [Octopus],
+  reef: Reef,
+  now: Int,
+) -> Bool {
+  is_left_to_it(life, ticked, reef, now)
+    and life.first() is some(it)
+    and it.pose == me.pose
+    and it.alarm == me.alarm
+    and it.plan == steps
+    and every at in 1..life.size { life[at].plan == ticked[at - 1].plan }
+}
+
+proof fn keeps_still_after(
+  me: Octopus,
+  steps: [Step],
+  life: [Octopus],
+  ticked: [Octopus],
+  at: Size,
+  reef: Reef,
+  now: Size,
+) {
+  require at < life.size, keeps_its_plan(me, steps, life, ticked, reef, now)
+  require level_in(at, me, steps, reef, now) < 100
+
+  claim life[at].plan == steps[min(at, steps.size)..]
+  claim life[at].next_pose() == me.pose.after_all(steps[..min(at + 1, steps.size)])
+  claim level_reached(life[at], ticked[at], reef, now + at + 1)
+    == level_in(at + 1, me, steps, reef, now)
+
+  if at > 0 {
+    spotted_for_good(at - 1, at, me, steps, reef, now)
+    keeps_still_after(me, steps, life, ticked, at - 1, reef, now)
+  }
 
   one_tick(life[at], ticked[at], reef, now + at + 1)
 }

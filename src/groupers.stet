@@ -50,6 +50,15 @@ pub fn watcher(place: Place, now: Size) -> Watcher? {
   Watcher { grouper, distance: try Distance.of(places.distance(grouper.place(now), place)) }
 }
 
+// **The rounds repeat.** A cycle later, a rock is watched from just as far.
+pub proof fn watching_repeats(place: Place, now: Size, later: Size) {
+  require later == now + cycle
+
+  claim watcher(place, later)?.distance == watcher(place, now)?.distance
+
+  prove every each: Grouper { each.place(later) == each.place(now) } by { cases each }
+}
+
 // **No blind spots.** Every rock but the den is watched within the first 48 ticks, which is the
 // longest round. The build works this out.
 claim has_no_blind_spots

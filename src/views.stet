@@ -98,8 +98,11 @@ pub fn plan(game: Game, name: Name) -> Text {
 
 // It's empty unless the player will be spotted, during their plan or by keeping still after it.
 pub fn warning(game: Game, name: Name) -> Text {
+  spec plan = game.octopus(name).plan
   claim result.is_empty()
-    == forecast.is_safe(game.octopus(name), game.octopus(name).plan, game.reef, game.now)
+    == forecast.is_safe_for_ever(game.octopus(name), plan, game.reef, game.now)
+  claim result.starts_with("Warning: ")
+    != forecast.is_safe(game.octopus(name), plan, game.reef, game.now)
 
   me = game.octopus(name)
   spotting = forecast.first_spotting(me, [], game.reef, game.now) else return ""
@@ -109,6 +112,9 @@ pub fn warning(game: Game, name: Name) -> Text {
 
 // The same for a player who has just been told that they keep still.
 pub fn stop_warning(game: Game, name: Name) -> Text {
+  claim result.is_empty()
+    == forecast.is_safe_for_ever(game.octopus(name), game.octopus(name).plan, game.reef, game.now)
+
   spotting = forecast.first_spotting(game.octopus(name), [], game.reef, game.now) else return ""
   "Warning: {spotting.words()}.\n"
 }
