@@ -264,15 +264,6 @@ proof fn cycles_stay_calm(
         groupers.watching_repeats(pose.place, now + ticks, now + ticks + 480)
       }
     }
-
-    prove level_in(ticks, me, steps, reef, now) == next_level(
-      level_in(ticks - 1, me, steps, reef, now),
-      rise_at(pose, :wait, reef, now + ticks),
-    )
-    prove level_in(ticks + 480, me, steps, reef, now) == next_level(
-      level_in(ticks + 479, me, steps, reef, now),
-      rise_at(pose, :wait, reef, now + ticks + 480),
-    )
   }
 }
 
@@ -397,8 +388,6 @@ pub proof fn spottings_come_true(
     if foretold is some(it) and at + 1 < it.ticks {
       spotted_for_good(at + 1, it.ticks - 1, me, steps, reef, now)
     }
-
-    prove if foretold is none { level_in(at + 1, me, steps, reef, now) < 100 }
   }
 
   spotted_for_good(at, at + 1, me, steps, reef, now)
@@ -442,7 +431,6 @@ proof fn keeps_still_after(
     == level_in(at + 1, me, steps, reef, now)
 
   if at > 0 {
-    spotted_for_good(at - 1, at, me, steps, reef, now)
     keeps_still_after(me, steps, life, ticked, at - 1, reef, now)
   }
 
