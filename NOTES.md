@@ -1,7 +1,7 @@
 # Notes
 
 ## Open questions
-- **May `price` make a buyer pay more than they were shown?** Taken as no. The ticket lets a price go up, and `buy` names only a number, so a seller could show 0 and then take all of a buyer's crabs just before their `buy`. That would break rule 6, which the ticket doesn't name. So the price always changes, but that `buy` is refused until the buyer has typed `market` again (see below). News of the rise isn't enough, since it can be left out, or arrive after `buy` was typed.
+None.
 
 ## Rules that must always hold
 1. If I keep still and match my rock perfectly, I'm never spotted.
@@ -20,6 +20,7 @@
 14. Changing a price moves no crabs, and changes no disguise and no other listing.
 15. Typing the line after `To undo: ` brings the old disguise back exactly.
 16. If orders are planned, or I `stop`, and the reply foretells no spotting, I'm not spotted until I change my plan.
+17. `price` never makes a buyer pay more than they were shown, and only `market` counts as a look.
 
 ## Other rules
 The in-game `rules` and `help` (src/help.stet) give the numbers for sight, alarm and crabs, and the commands.
