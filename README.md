@@ -37,7 +37,9 @@ Type a name, and then `rules` and `help`. `color on` is worth it if your termina
        3  go 33                        33     68  +66  +74  +82    -             52
     You get through, with an alarm of 52. If you then keep still, Mabel spots you 5 ticks from now.
 
-Orders that will get you spotted are still planned, with a warning of who, where and when. To avoid that, put `lurk` anywhere in the line, as often as you like. Each one keeps still for as long as the whole line needs:
+The verdict looks as far ahead as it takes, and leaves out its second sentence only if keeping still is safe for ever. The reply to orders that get through ends with that same sentence, and `stop` warns you if keeping still will get you spotted. So if those replies foretell no spotting, you're safe until you change your plan.
+
+Orders that will get you spotted on the way are still planned, with a warning of who, where and when. To avoid that, put `lurk` anywhere in the line, as often as you like. Each one keeps still for as long as the whole line needs:
 
     wear stripy; lurk; go 23; wait 5; lurk; go den
     Planned 19 steps.
@@ -59,7 +61,7 @@ The proofs are about the game's rules, and don't rule out a panic or a hang. Wha
 - In a tick of the game, an octopus that doesn't swim, and matches every visible cell of its rock, isn't noticed or spotted, however high its alarm was and whatever the others do.
 - A skin or a disguise has at most five rectangles, and the picture that a grouper judges is exactly what they paint.
 - The edges that a grouper counts are those that the two rules above give, once each. Cells under weed make no difference, and a visible wrong cell always shows at least one edge.
-- A rock is watched exactly when it isn't the den and a grouper is within two rocks, and the nearest one watches. Every rock but the den is watched at some time. The groupers' rounds are only tested.
+- A rock is watched exactly when it isn't the den and a grouper is within two rocks, and the nearest one watches. Every rock but the den is watched at some time. Every 480 ticks, each rock is watched from just as far again. The groupers' routes are only tested.
 - That grouper notices exactly when the edges, plus 20 for swimming, are more than it overlooks. The excess is added to the alarm, and nothing else raises it. The numbers that it overlooks are only tested.
 
 **Ticks and commands**
@@ -82,7 +84,8 @@ The first three rules assume that the game looks ahead from the right tick. For 
 - Once a line with a lurk is planned, the octopus isn't spotted in any tick through its last step, unless the player types `stop`.
 - Such a line is refused as unsafe only if no lengths that fit are safe. Otherwise it gets the safe lengths that finish soonest, with ties going to the longest first lurk, then the second. The step that a refusal names, and that the search is quick, are only tested.
 - Each lurk becomes waits, no other step changes, and the line fits in the plan. A line with no lurk is never refused as unsafe.
-- The game works out a warning exactly when a plan will get its octopus spotted. That the reply includes it is only tested.
+- After orders, `do` or `stop`, the game works out a warning exactly when a spotting is coming, during the plan or however long after it, and the reply ends with it. For orders and `do`, it begins "Warning" exactly when the spotting is during the plan. If there's no warning, the octopus isn't spotted for as long as its plan isn't changed.
+- The search for that spotting always ends, and finds the tick, the rock and the grouper of the first one. That the words of a warning or a verdict give those, and that looking ahead doesn't hold up the ticks, are only tested.
 
 **Crabs and trades**
 - A newcomer has no crabs. In a tick, a player loses only the crabs that they carry, and only by being spotted. They gain only a nest that they've won.
@@ -93,12 +96,12 @@ The first three rules assume that the game looks ahead from the right tick. For 
 - A purchase goes through exactly when the listing is someone else's and is at that lowest price, and the buyer has the banked crabs, room in their wardrobe and an unused name for it. The buyer gets the listed disguise and loses none, the seller gets the listed price from the buyer, and nobody else is touched.
 - Whatever a player types, crabs move only as a listing's price, from that player to its seller, for a copy of its disguise.
 
-The rest is only tested too. That includes growing the reef, reading `lurk` and turning `go` and `wear` into steps, the order of news and replies, farewells, the lines that undo a change to a disguise, players who act at the same time, and a full server of 200. Generated tests compare the market with a plain one, compare lurks with trying every length, and play out what `try` and `hint` print.
+The rest is only tested too. That includes growing the reef, reading `lurk` and turning `go` and `wear` into steps, the order of news and replies, farewells, the lines that undo a change to a disguise, players who act at the same time, and a full server of 200. Generated tests compare the market with a plain one, compare lurks with trying every length, and play out what `try` and `hint` print, the warnings and the lines that undo.
 
 ## The code
 
 - **skin**, **sight**, **groupers**, **octopus** and **helper** are the rules of camouflage. **places**, **reef** and **crabs** are the world.
 - **game** is the shared state, and **ticks**, **hunts** and **market** are its parts. **wardrobe** holds a player's disguises.
-- **forecast** looks ahead at a plan. **lurks** turns a line's lurks into waits, with the lengths that **timing** finds.
+- **forecast** looks ahead at a plan, and at keeping still after it. **lurks** turns a line's lurks into waits, with the lengths that **timing** finds.
 - **talk** handles a connection, **commands** carries out a line, and **orders** and **notation** read plans and patches.
 - **views**, **comparison**, **drawing**, **rehearsal**, **news** and **help** write what players see.

@@ -43,3 +43,5 @@ The six above still stand. Nothing rules these out either, but each could hurt a
 11. **A verdict doesn't say that it looks only 60 ticks past the last step.** On a fresh server, after `sketch s 54`, `try wear s; wait 1; go 54; paint 5 a1:b1 plum` says just `You get through, with an alarm of 40.`, as it would if keeping still were safe for ever. Mabel spots you 64 ticks after the last step.
 12. **A `try` with a slip before its orders leaves the older rehearsal.** After `try go 31`, the line `; try go 32` is refused as no command, and `do` plans `go 31`. A no-break space after `try` does the same.
 13. **The last place doesn't come with its minute for a name.** With 199 players on, a client that had been at the prompt for 7 s got `! The reef is full.` when another connected, and the later one took the place. This is the server library's default.
+
+The ticket "Stop losing disguises and crabs without a word" has since closed 1, 5, 10 and 11, and 3 apart from SIGHUP. The owner is leaving the others as they are.
