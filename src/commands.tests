@@ -2,6 +2,7 @@
 import random { Rng }
 import ./forecast { Spotting }
 import ./groupers
+import ./helpers { Play, ready_to_hunt }
 import ./skin { Change }
 import ./wardrobe { Wardrobe }
 
@@ -31,20 +32,25 @@ const vocabulary: List<Text> = """
   """.words()
   .map(word => copy word)
 
-fn play(edit game: Game, edit sessions: [Session], who: Who, line: Str) {
-  before = copy game.players.at(who.name)
-  reply = run(edit game, edit sessions[Int(who)], line) catch _ { "refused" }
-  check_undo(reply, before.wardrobe, game, who.name)
-  has_new_plan = game.octopus(who.name).plan != before.octopus.plan
+// Whatever the line is, its reply has the right undo and the right warning.
+fn check_line(edit play: Play, name: Name, line: Str) {
+  before = copy play.game.players.at(name)
+  reply = play.send(name, line) catch _ { "refused" }
+  check_undo(reply, before.wardrobe, play, name)
+  has_new_plan = play.game.octopus(name).plan != before.octopus.plan
   if has_new_plan or reply.starts_with("Planned") or reply.starts_with("You keep still") {
-    check_warning(reply, game, who.name)
+    check_warning(reply, play.game, name)
   }
 }
 
 // A reply offers an undo exactly if a disguise was changed, and typing it brings the old one back.
-fn check_undo(reply: Str, before: Wardrobe, game: Game, name: Name) {
+fn check_undo(reply: Str, before: Wardrobe, play: Play, name: Name) {
   changed = before.disguises.filter_map((label, was) => {
-    if game.wardrobe(name).disguises.get(label) is some(it) and it != was { label } else { none }
+    if play.game.wardrobe(name).disguises.get(label) is some(it) and it != was {
+      label
+    } else {
+      none
+    }
   })
 
   expect reply.count("To undo") == changed.size
@@ -52,9 +58,9 @@ fn check_undo(reply: Str, before: Wardrobe, game: Game, name: Name) {
     undo = reply.lines()[1].strip_prefix("To undo: ") else panic("the undo isn't the second line")
     expect undo.starts_with("design {label} ") and before.listing().lines().has(undo)
 
-    var undone = copy game, session = Session { name }
-    _ = run(edit undone, edit session, undo)
-    expect undone.wardrobe(name).disguises == before.disguises
+    var undone = copy play
+    _ = undone.send(name, undo)
+    expect undone.game.wardrobe(name).disguises == before.disguises
   }
 }
 
@@ -79,17 +85,16 @@ fn tick_and_check(edit game: Game) {
 }
 
 test "whatever players type, the rules hold and nothing panics" (moves: List<Move>) {
-  var game = Game(1), sessions = Who.all.map(who => Session { name: who.name })
-  for who in Who.all { game.join(who.name) }
+  var play = Play(["ann", "bo"])
   for move in moves {
     (who, line) = match move {
       :ticks(count) => {
-        for _ in 0..5 * count { tick_and_check(edit game) }
+        for _ in 0..5 * count { tick_and_check(edit play.game) }
         continue
       }
       :rejoin(who) => {
-        game.leave(who.name)
-        game.join(who.name)
+        play.game.leave(who.name)
+        play.game.join(who.name)
         continue
       }
       :typed(who, text) => (who, copy text)
@@ -106,13 +111,11 @@ test "whatever players type, the rules hold and nothing panics" (moves: List<Mov
       :buy(who, number, label) => (who, "buy {number} {label.name}")
     }
 
-    play(edit game, edit sessions, who, line)
+    check_line(edit play, who.name, line)
   }
 
   for who in Who.all {
-    for view in ["map", "why", "market", "who"] {
-      _ = run(edit game, edit sessions[Int(who)], view)
-    }
+    for view in ["map", "why", "market", "who"] { _ = play.send(who.name, view) }
   }
 }
 
@@ -134,35 +137,34 @@ test "the ticks after do are as try showed, though it was typed during another p
   start: u8,
   delay: Small,
 ) {
-  var game = Game(1), session = Session { name: "ann" }
-  game.join("ann")
-  for _ in 0..start { game.tick() }
-  _ = run(edit game, edit session, "paint 1 all chalk; wait; go 31")
-  shown = run(edit game, edit session, "try {tried.map(order_text).join("; ")}; wait").lines()
+  var play = Play(["ann"])
+  play.pass(start)
+  _ = play.send("ann", "paint 1 all chalk; wait; go 31")
+  shown = play.send("ann", "try {tried.map(order_text).join("; ")}; wait").lines()
   for tick in 0..=3 {
-    if tick == delay { _ = run(edit game, edit session, "do") }
-    if tick < 3 { game.tick() }
+    if tick == delay { _ = play.send("ann", "do") }
+    if tick < 3 { play.pass(1) }
   }
 
   rows = shown[2..shown.size - 2]
-  expect game.octopus("ann").plan.size == rows.size
+  expect play.plan_size("ann") == rows.size
   for row in rows {
-    was = copy game.octopus("ann")
-    game.tick()
+    was = copy play.game.octopus("ann")
+    play.pass(1)
     pose = was.pose.after(was.plan[0])
     expect row[6..31].trim() == orders.step_text(was.plan[0])
-    expect row[31..44].words().list() == ["{pose.place}", "{pose.glare(game.reef)}"]
+    expect row[31..44].words().list() == ["{pose.place}", "{pose.glare(play.game.reef)}"]
 
     alarms = row[44..min(row.size, 61)].words().filter_map(word => word.to_int())
-    rise = if groupers.watcher(pose.place, game.now) is some(it) and not alarms.is_empty() {
+    rise = if groupers.watcher(pose.place, play.game.now) is some(it) and not alarms.is_empty() {
       alarms[2 - it.distance]
     } else {
       0
     }
 
-    me = game.octopus("ann")
+    me = play.game.octopus("ann")
     if was.alarm + rise >= 100 {
-      expect me.pose.place == 30 and game.players.at("ann").last_sighting?.suspicion == rise
+      expect me.pose.place == 30 and play.game.players.at("ann").last_sighting?.suspicion == rise
       return
     }
 
@@ -172,80 +174,74 @@ test "the ticks after do are as try showed, though it was typed during another p
 }
 
 test "do plans nothing once the rehearsal is out of date" {
-  var game = Game(1), session = Session { name: "ann" }
-  game.join("ann")
-  _ = run(edit game, edit session, "design it 1 all chalk, 2 b2:e5 coral|slate")
-  _ = run(edit game, edit session, "wait; go 20")
-  _ = run(edit game, edit session, "try wear it; go s e")
-  _ = run(edit game, edit session, each("stop", "go n", "design it 1 all plum", "do"))
+  var play = Play(["ann"])
+  _ = play.send("ann", "design it 1 all chalk, 2 b2:e5 coral|slate")
+  _ = play.send("ann", "wait; go 20")
+  _ = play.send("ann", "try wear it; go s e")
+  _ = play.send("ann", each("stop", "go n", "design it 1 all plum", "do"))
 
-  planned = copy game.octopus("ann").plan
-  expect run(edit game, edit session, "do") fails Refusal { .. }
-  expect game.octopus("ann").plan == planned
+  planned = copy play.game.octopus("ann").plan
+  expect play.send("ann", "do") fails Refusal { .. }
+  expect play.game.octopus("ann").plan == planned
 }
 
 test "do plans nothing for a player who has been spotted since the rehearsal" {
-  var game = Game(1), session = Session { name: "ann" }
-  game.join("ann")
-  _ = run(edit game, edit session, "go 33")
-  _ = run(edit game, edit session, "try go n")
-  while game.players.at("ann").last_sighting?.is_spotted != true { game.tick() }
+  var play = Play(["ann"])
+  _ = play.send("ann", "go 33")
+  _ = play.send("ann", "try go n")
+  while play.game.players.at("ann").last_sighting?.is_spotted != true { play.pass(1) }
 
-  expect run(edit game, edit session, "do") fails Refusal { .. }
-  expect game.octopus("ann").plan.is_empty()
+  expect play.send("ann", "do") fails Refusal { .. }
+  expect play.game.octopus("ann").plan.is_empty()
 }
 
 // ## What players read
 
 test "a hint, typed back in, takes the match to just where it said" (worn: Skin, place: Place) {
-  var game = Game(1), session = Session { name: "ann" }
-  game.join("ann")
-  game.keep_disguise("ann", "it", worn)
+  var play = Play(["ann"])
+  play.game.keep_disguise("ann", "it", worn)
 
   // After a blend, the helper has no hint left to give.
-  _ = run(edit game, edit session, "wait; wear it; go {place}; {each("", "blend")}")
-  before = game.octopus("ann").planned_pose().glare(game.reef)
-  hint = run(edit game, edit session, "hint").trim_prefix("After your plan: ").trim_suffix(".\n")
+  _ = play.send("ann", "wait; wear it; go {place}; {each("", "blend")}")
+  before = play.game.octopus("ann").planned_pose().glare(play.game.reef)
+  hint = play.send("ann", "hint").trim_prefix("After your plan: ").trim_suffix(".\n")
   (line, promise) = hint.cut_text(" would take you from ")
   if promise is none {
-    warning = views.warning(game, "ann")
-    expect run(edit game, edit session, "blend") == "Planned 0 steps.\n{warning}"
+    warning = views.warning(play.game, "ann")
+    expect play.send("ann", "blend") == "Planned 0 steps.\n{warning}"
     return
   }
 
-  reply = run(edit game, edit session, line)
-  expect reply == "Planned 1 step.\n{views.warning(game, "ann")}"
-  after = game.octopus("ann").planned_pose().glare(game.reef)
+  reply = play.send("ann", line)
+  expect reply == "Planned 1 step.\n{views.warning(play.game, "ann")}"
+  after = play.game.octopus("ann").planned_pose().glare(play.game.reef)
   expect after < before and promise == "{before.with_noun("edge", "edges")} to {after}"
 }
 
 test "a sketch is fitted to the rock that was named" (draft: Skin, place: Place) {
-  var game = Game(1), session = Session { name: "ann" }
-  game.join("ann")
-  game.keep_disguise("ann", "it", draft)
-  _ = run(edit game, edit session, "sketch it {place}")
-  expect game.wardrobe("ann").get("it") == helper.sketch(draft, game.reef.rock(place))
+  var play = Play(["ann"])
+  play.game.keep_disguise("ann", "it", draft)
+  _ = play.send("ann", "sketch it {place}")
+  expect play.game.wardrobe("ann").get("it") == helper.sketch(draft, play.game.reef.rock(place))
 }
 
 test "every one of a long line of orders is rehearsed and planned" {
-  var game = Game(1), session = Session { name: "ann" }
-  game.join("ann")
+  var play = Play(["ann"])
   line = List.filled(30, "go e; go w").join("; ")
-  expect run(edit game, edit session, "try {line}").lines().size == 2 + 60 + 2
-  expect run(edit game, edit session, "do")
+  expect play.send("ann", "try {line}").lines().size == 2 + 60 + 2
+  expect play.send("ann", "do")
     == "Planned 60 steps.\nWarning: Mabel spots you on rock 31 in 41 ticks.\n"
 }
 
 test "try refuses orders that the plan has no room for" {
-  var game = Game(1), session = Session { name: "ann" }
-  game.join("ann")
-  _ = run(edit game, edit session, "wait 59")
-  expect run(edit game, edit session, each("try go e e", "try lurk; go e e")) fails Refusal {
+  var play = Play(["ann"])
+  _ = play.send("ann", "wait 59")
+  expect play.send("ann", each("try go e e", "try lurk; go e e")) fails Refusal {
     reason: "A plan can have at most 60 steps.",
     preface: "",
   }
 
-  expect run(edit game, edit session, "try go e").contains("go 31")
+  expect play.send("ann", "try go e").contains("go 31")
 }
 
 // ## Undoing
@@ -253,27 +249,24 @@ test "try refuses orders that the plan has no room for" {
 const stripy = "design stripy 1 all chalk, 2 b2:e5 coral|slate"
 
 test "a bought disguise that's overwritten can be brought back" {
-  var game = Game(1), ann = Session { name: "ann" }, bob = Session { name: "bob" }
-  for name in ["ann", "bob"] { game.join(name) }
-  for line in [stripy, "sell stripy 0"] { _ = run(edit game, edit ann, line) }
-  for line in ["market", "buy 1 mine"] { _ = run(edit game, edit bob, line) }
+  var play = Play(["ann", "bob"])
+  for line in [stripy, "sell stripy 0"] { _ = play.send("ann", line) }
+  for line in ["market", "buy 1 mine"] { _ = play.send("bob", line) }
 
   undo = "design mine 1 all chalk, 2 b2:e5 coral|slate, 3 none, 4 none, 5 none"
-  expect run(edit game, edit bob, "save mine")
-    == "Kept mine, with 0 of 5 patches.\nTo undo: {undo}\n"
-  expect run(edit game, edit bob, undo)
+  expect play.send("bob", "save mine") == "Kept mine, with 0 of 5 patches.\nTo undo: {undo}\n"
+  expect play.send("bob", undo)
     == "Kept mine, with 2 of 5 patches.\nTo undo: design mine 1 none, 2 none, 3 none, 4 none, 5 none\n"
-  expect run(edit game, edit bob, "show mine 31").starts_with("Against rock 31: 0 edges.")
+  expect play.send("bob", "show mine 31").starts_with("Against rock 31: 0 edges.")
 }
 
 test "there's nothing to undo for a new or unchanged disguise, and a sketch is undone first" {
-  var game = Game(1), session = Session { name: "ann" }
-  game.join("ann")
+  var play = Play(["ann"])
   for _ in 0..2 {
-    expect run(edit game, edit session, stripy) == "Kept stripy, with 2 of 5 patches.\n"
+    expect play.send("ann", stripy) == "Kept stripy, with 2 of 5 patches.\n"
   }
 
-  expect run(edit game, edit session, "sketch stripy 23").lines()[..3] == [
+  expect play.send("ann", "sketch stripy 23").lines()[..3] == [
     "Kept stripy, with 4 of 5 patches.",
     "To undo: {stripy}, 3 none, 4 none, 5 none",
     "Against rock 23: 0 edges.",
@@ -285,49 +278,31 @@ test "any disguise can be brought back after any way of changing it" (
   change: Change,
   place: Place,
 ) {
-  var game = Game(1), sessions = [Session { name: "ann" }]
-  game.join("ann")
-  game.keep_disguise("ann", "it", kept)
+  var play = Play(["ann"])
+  play.game.keep_disguise("ann", "it", kept)
   line = each("save it", "design it {notation.change_text(change)}", "sketch it {place}")
-  play(edit game, edit sessions, :ann, line)
+  check_line(edit play, "ann", line)
 }
 
 // ## Forecasts
 
-type Visit { game: Game, session: Session }
-
-// A new player on seed 1, before the first tick, with two disguises.
-fn Visit.new() -> Visit {
-  var visit = Visit { game: Game(1), session: Session { name: "ann" } }
-  visit.game.join("ann")
-  _ = visit.send("design s 1 all chalk, 2 b2:e5 coral|slate")
-  _ = visit.send("design d 1 all slate, 2 b2:d5 coral, 3 f1:h3 plum, 4 a4:a6 moss, 5 b6:d6 moss")
-  visit
-}
-
-fn Visit.send(edit self, line: Str) -> Text { run(edit @game, edit @session, line) }
-
-fn Visit.pass(edit self, ticks: Int) {
-  for _ in 0..ticks { @game.tick() }
-}
-
-fn Visit.plan_size(self) -> Size { @game.octopus("ann").plan.size }
-
 test "orders that will get a player spotted are planned, with a warning" {
-  var visit = Visit()
-  expect visit.send("wear s; go 23; wait 5; go den")
+  var play = ready_to_hunt()
+  expect play.send("ann", "wear s; go 23; wait 5; go den")
     == "Planned 15 steps.\nWarning: Mabel spots you on rock 22 in 12 ticks.\n"
-  expect visit.plan_size() == 15
+  expect play.plan_size("ann") == 15
 }
 
 test "a warning covers the earlier plan and the last step, and takes the place of any other" {
-  var visit = Visit()
-  expect visit.send("go 35")
+  var play = ready_to_hunt()
+  expect play.send("ann", "go 35")
     == "Planned 5 steps.\nIf you then keep still, Bruno spots you 10 ticks from now.\n"
-  expect visit.send("go 36") == "Planned 1 step.\nWarning: Bruno spots you on rock 36 in 6 ticks.\n"
+  expect play.send("ann", "go 36")
+    == "Planned 1 step.\nWarning: Bruno spots you on rock 36 in 6 ticks.\n"
 
-  visit.pass(5)
-  expect visit.send("go 35") == "Planned 1 step.\nWarning: Bruno spots you on rock 36 in 1 tick.\n"
+  play.pass(5)
+  expect play.send("ann", "go 35")
+    == "Planned 1 step.\nWarning: Bruno spots you on rock 36 in 1 tick.\n"
 }
 
 // A rehearsal's rows, which begin with a tick's number.
@@ -341,155 +316,159 @@ fn forecasts_in(reply: Str) -> List<Text> {
 }
 
 test "try forecasts each row up to the one that's spotted, and do plans them all" {
-  var visit = Visit()
-  reply = visit.send("try go 39")
+  var play = ready_to_hunt()
+  reply = play.send("ann", "try go 39")
   expect forecasts_in(reply)
     == ["- 0", "Mabel 2 62", "- 52", "- 42", "- 32", "Bruno 2 spotted", "", "", ""]
   expect reply.contains("\nBruno spots you on rock 36 in 6 ticks.\n")
-  expect visit.send("do") == "Planned 9 steps.\nWarning: Bruno spots you on rock 36 in 6 ticks.\n"
+  expect play.send("ann", "do")
+    == "Planned 9 steps.\nWarning: Bruno spots you on rock 36 in 6 ticks.\n"
 }
 
 test "a verdict says what keeping still at the end would do" {
-  var visit = Visit()
-  expect visit.send("try go 33").contains(
+  var play = ready_to_hunt()
+  expect play.send("ann", "try go 33").contains(
     "\nYou get through, with an alarm of 52. If you then keep still, Mabel spots you 5 ticks from now.\n"
   )
-  expect visit.send("try go 32; go den").contains("\nYou get through, with an alarm of 42.\n")
+  expect play.send("ann", "try go 32; go den").contains("\nYou get through, with an alarm of 42.\n")
 }
 
 test "a verdict foretells a spotting that comes long after the last step" {
-  var visit = Visit()
-  _ = visit.send("forget s")
-  _ = visit.send("sketch s 54")
+  var play = ready_to_hunt()
+  _ = play.send("ann", "forget s")
+  _ = play.send("ann", "sketch s 54")
   later = "If you then keep still, Mabel spots you 77 ticks from now.\n"
-  expect visit.send("try wear s; wait 1; go 54; paint 5 a1:b1 plum")
+  expect play.send("ann", "try wear s; wait 1; go 54; paint 5 a1:b1 plum")
     .contains("\nYou get through, with an alarm of 40. {later}")
 
-  expect visit.send("do") == "Planned 13 steps.\n{later}"
-  visit.pass(76)
-  expect not visit.game.take_news("ann").contains("spots you")
-  visit.pass(1)
-  expect visit.game.take_news("ann").contains("Mabel spots you!")
+  expect play.send("ann", "do") == "Planned 13 steps.\n{later}"
+  play.pass(76)
+  expect not play.game.take_news("ann").contains("spots you")
+  play.pass(1)
+  expect play.game.take_news("ann").contains("Mabel spots you!")
 }
 
 test "a forecast allows for the present alarm and plan, and its verdict counts from now" {
-  var visit = Visit()
-  _ = visit.send("go 34")
-  visit.pass(2)
-  reply = visit.send("try go 36")
+  var play = ready_to_hunt()
+  _ = play.send("ann", "go 34")
+  play.pass(2)
+  reply = play.send("ann", "try go 36")
   expect forecasts_in(reply) == ["- 32", "Bruno 2 spotted"]
   expect reply.contains("\nBruno spots you on rock 36 in 4 ticks.\n")
 
-  _ = visit.send("stop")
-  expect visit.send("try wait 0").contains("\nYou get through, with an alarm of 62. If you then")
+  _ = play.send("ann", "stop")
+  expect play.send("ann", "try wait 0")
+    .contains("\nYou get through, with an alarm of 62. If you then")
 }
 
 test "no row has a forecast if the earlier plan gets the player spotted" {
-  var visit = Visit()
-  _ = visit.send("go 39")
-  reply = visit.send("try go w w")
+  var play = ready_to_hunt()
+  _ = play.send("ann", "go 39")
+  reply = play.send("ann", "try go w w")
   expect forecasts_in(reply) == ["", ""]
   expect reply.contains("\nBruno spots you on rock 36 in 6 ticks.\n")
 }
 
 test "the widest row fits in 80 columns" {
-  var visit = Visit()
-  reply =
-    visit.send("try paint 5 a1:h6 coral|slate; go 33; {"paint 5 a1:h5 coral-slate;".repeat(9)}")
+  var play = ready_to_hunt()
+  reply = play.send(
+    "ann",
+    "try paint 5 a1:h6 coral|slate; go 33; {"paint 5 a1:h5 coral-slate;".repeat(9)}",
+  )
   expect reply.contains("spotted") and rows_in(reply).all(row => row.size <= 80)
 }
 
 // ## Lurks
 
 test "a lurk waits until the whole line is safe, though it may be noticed" {
-  var visit = Visit(), highest = 0
-  _ = visit.send("wear s; go 23; wait 5; go den")
-  _ = visit.send("stop")
-  expect visit.send("wear s; lurk; go 23; wait 5; go den")
+  var play = ready_to_hunt(), highest = 0
+  _ = play.send("ann", "wear s; go 23; wait 5; go den")
+  _ = play.send("ann", "stop")
+  expect play.send("ann", "wear s; lurk; go 23; wait 5; go den")
     == "Planned 19 steps.\nYou lurk for 4 ticks.\n"
-  expect visit.send("plan").contains("coral|slate; wait; wait; wait; wait; go 31;")
+  expect play.send("ann", "plan").contains("coral|slate; wait; wait; wait; wait; go 31;")
   for _ in 0..19 {
-    visit.pass(1)
-    highest = max(highest, visit.game.octopus("ann").alarm)
+    play.pass(1)
+    highest = max(highest, play.game.octopus("ann").alarm)
   }
 
-  expect highest == 82 and not visit.game.take_news("ann").contains("spots you")
+  expect highest == 82 and not play.game.take_news("ann").contains("spots you")
 }
 
 test "a tie goes to the longest first lurk" {
-  var visit = Visit()
-  expect visit.send("try wear s; wait 3; go 23; wait 6; go den").contains("You get through")
-  expect visit.send("wear s; lurk; go 23; wait 5; lurk; go den")
+  var play = ready_to_hunt()
+  expect play.send("ann", "try wear s; wait 3; go 23; wait 6; go den").contains("You get through")
+  expect play.send("ann", "wear s; lurk; go 23; wait 5; lurk; go den")
     == "Planned 19 steps.\nYou lurk for 4 and 0 ticks.\n"
 }
 
 test "a line that no lengths make safe is refused at its obstacle, and another lurk can mend it" {
-  var visit = Visit()
-  expect visit.send("wear d; lurk; go 35; wait 5; go den") fails Refusal {
+  var play = ready_to_hunt()
+  expect play.send("ann", "wear d; lurk; go 35; wait 5; go den") fails Refusal {
     reason: "No lurking gets you past step 17, go 33, on rock 33.",
     preface: "",
   }
 
-  expect visit.plan_size() == 0
-  expect visit.send("wear d; lurk; go 35; wait 5; lurk; go den")
+  expect play.plan_size("ann") == 0
+  expect play.send("ann", "wear d; lurk; go 35; wait 5; lurk; go den")
     == "Planned 27 steps.\nYou lurk for 3 and 4 ticks.\n"
 }
 
 test "a lurk is refused if the earlier plan gets the player spotted" {
-  var visit = Visit()
-  _ = visit.send("go 39")
-  expect visit.send(each("lurk; go den", "lurk")) fails Refusal {
+  var play = ready_to_hunt()
+  _ = play.send("ann", "go 39")
+  expect play.send("ann", each("lurk; go den", "lurk")) fails Refusal {
     reason: "Your earlier plan gets you spotted: Bruno spots you on rock 36 in 6 ticks.",
     preface: "",
   }
 
-  expect visit.plan_size() == 9
+  expect play.plan_size("ann") == 9
 }
 
 test "do chooses the lengths afresh" {
   line = "wear s; lurk; go 34; wait 5; go den"
-  var visit = Visit()
-  reply = visit.send("try {line}")
+  var play = ready_to_hunt()
+  reply = play.send("ann", "try {line}")
   expect rows_in(reply).size == 15 and reply.contains("\nYou lurk for 0 ticks.\n")
-  visit.pass(5)
-  expect visit.send("do") == "Planned 25 steps.\nYou lurk for 10 ticks.\n"
+  play.pass(5)
+  expect play.send("ann", "do") == "Planned 25 steps.\nYou lurk for 10 ticks.\n"
 
-  visit = Visit()
-  _ = visit.send("wait 5")
-  expect rows_in(visit.send("try {line}")).size == 25
-  expect visit.send(line) == "Planned 25 steps.\nYou lurk for 10 ticks.\n"
+  play = ready_to_hunt()
+  _ = play.send("ann", "wait 5")
+  expect rows_in(play.send("ann", "try {line}")).size == 25
+  expect play.send("ann", line) == "Planned 25 steps.\nYou lurk for 10 ticks.\n"
 }
 
 test "lurks get only the room that the plan and the line's other steps leave" {
-  var visit = Visit()
-  _ = visit.send("wait 5")
+  var play = ready_to_hunt()
+  _ = play.send("ann", "wait 5")
   line = "wear s; lurk; go 34; wait 5; go den"
-  expect visit.send("{line}; wait 41") fails Refusal {
+  expect play.send("ann", "{line}; wait 41") fails Refusal {
     reason: "A plan can have at most 60 steps.",
     preface: "",
   }
 
-  expect visit.send("{line}; wait 31") fails Refusal { .. }
-  expect visit.send("{line}; wait 30") == "Planned 55 steps.\nYou lurk for 10 ticks.\n"
+  expect play.send("ann", "{line}; wait 31") fails Refusal { .. }
+  expect play.send("ann", "{line}; wait 30") == "Planned 55 steps.\nYou lurk for 10 ticks.\n"
 }
 
 test "do is refused while no lengths are safe" {
-  var visit = Visit()
-  _ = visit.send("try wear s; lurk; go 34; wait 5; go den; wait 40")
-  visit.pass(5)
-  expect visit.send("do") fails Refusal { .. }
-  expect visit.plan_size() == 0
-  visit.pass(5)
-  expect visit.send("do") == "Planned 60 steps.\nYou lurk for 5 ticks.\n"
+  var play = ready_to_hunt()
+  _ = play.send("ann", "try wear s; lurk; go 34; wait 5; go den; wait 40")
+  play.pass(5)
+  expect play.send("ann", "do") fails Refusal { .. }
+  expect play.plan_size("ann") == 0
+  play.pass(5)
+  expect play.send("ann", "do") == "Planned 60 steps.\nYou lurk for 5 ticks.\n"
 }
 
 test "do keeps a lurk where it was shown, if a changed disguise leaves the steps the same" {
-  var visit = Visit()
-  _ = visit.send("design half 1 all chalk")
-  _ = visit.send("try wear half; lurk; wear s; go 23; wait 5; go den")
-  _ = visit.send("design half 2 b2:e5 coral|slate")
-  _ = visit.send("do")
-  expect visit.send("plan").starts_with("paint 1 all chalk; wait; wait; wait; wait; paint 2")
+  var play = ready_to_hunt()
+  _ = play.send("ann", "design half 1 all chalk")
+  _ = play.send("ann", "try wear half; lurk; wear s; go 23; wait 5; go den")
+  _ = play.send("ann", "design half 2 b2:e5 coral|slate")
+  _ = play.send("ann", "do")
+  expect play.send("ann", "plan").starts_with("paint 1 all chalk; wait; wait; wait; wait; paint 2")
 }
 
 type Part = lurk | go(Place) | blend | pause | home
@@ -511,39 +490,37 @@ test "the printed forecast comes true, and a lurk keeps its promise, whatever an
   head_start: Small,
   meddling: List<u8>,
 ) {
-  var visit = Visit(), rival = Session { name: "bo" }
-  visit.game.join("bo")
-  visit.pass(start)
-  _ = visit.send("wear s; go 31")
-  visit.pass(head_start)
+  var play = ready_to_hunt()
+  play.join("bo")
+  play.pass(start)
+  _ = play.send("ann", "wear s; go 31")
+  play.pass(head_start)
 
   line = "{parts.map(part_text).join("; ")}; wait"
-  shown = visit.send("try {line}") catch _ {
-    expect visit.send(line) fails Refusal { .. }
-    expect visit.plan_size() == 3 - head_start
+  shown = play.send("ann", "try {line}") catch _ {
+    expect play.send("ann", line) fails Refusal { .. }
+    expect play.plan_size("ann") == 3 - head_start
     return
   }
 
-  earlier = visit.plan_size()
-  planned = visit.send("do")
+  earlier = play.plan_size("ann")
+  planned = play.send("ann", "do")
   lengths = shown.lines().filter(it => it.starts_with("You lurk"))
   expect planned.lines().filter(it => it.starts_with("You lurk")) == lengths
   expect lengths.size == if parts.has(:lurk) { 1 } else { 0 }
 
   forecasts = forecasts_in(shown)
-  expect visit.plan_size() == earlier + forecasts.size
-  for tick in 1..=visit.plan_size() {
+  expect play.plan_size("ann") == earlier + forecasts.size
+  for tick in 1..=play.plan_size("ann") {
     if meddling.get(tick) is some(pick) {
-      _ = run(edit visit.game, edit rival, ["{line}", "stop", "go 33", "do"][pick % 4]) catch _ {
-        ""
-      }
+      _ = play.send("bo", ["{line}", "stop", "go 33", "do"][pick % 4]) catch _ { "" }
     }
 
-    was = copy visit.game.octopus("ann")
+    was = copy play.game.octopus("ann")
     place = was.pose.after(was.plan[0]).place
-    visit.pass(1)
-    me = visit.game.players.at("ann")
-    watcher = groupers.watcher(place, visit.game.now)
+    play.pass(1)
+    me = play.game.players.at("ann")
+    watcher = groupers.watcher(place, play.game.now)
     who = if watcher is some(it) { "{it.grouper.title} {it.distance}" } else { "-" }
     if me.last_sighting is some(seen) and seen.is_spotted {
       expect not parts.has(:lurk)
@@ -559,50 +536,51 @@ test "the printed forecast comes true, and a lurk keeps its promise, whatever an
     }
   }
 
-  expect shown.contains("You get through, with an alarm of {visit.game.octopus("ann").alarm}.")
+  expect shown.contains("You get through, with an alarm of {play.game.octopus("ann").alarm}.")
   expect not planned.contains("Warning")
 }
 
 // ## Keeping still
 
 test "orders that get through say so if keeping still afterward gets the player spotted" {
-  var visit = Visit()
+  var play = ready_to_hunt()
   line = each("lurk; go 32", "do")
-  _ = visit.send("try lurk; go 32")
-  expect visit.send(line)
+  _ = play.send("ann", "try lurk; go 32")
+  expect play.send("ann", line)
     == "Planned 2 steps.\nYou lurk for 0 ticks.\nIf you then keep still, Mabel spots you 3 ticks from now.\n"
 
-  visit = Visit()
-  expect visit.send("go 31")
+  play = ready_to_hunt()
+  expect play.send("ann", "go 31")
     == "Planned 1 step.\nIf you then keep still, Mabel spots you 38 ticks from now.\n"
 
-  visit = Visit()
-  expect visit.send("go 32; wait 1")
+  play = ready_to_hunt()
+  expect play.send("ann", "go 32; wait 1")
     == "Planned 3 steps.\nWarning: Mabel spots you on rock 32 in 3 ticks.\n"
 }
 
 test "nothing is foretold to a player who will be noticed, but never spotted" {
-  var visit = Visit()
-  _ = visit.send("forget s")
-  _ = visit.send("sketch s 22")
-  expect visit.send("wear s; lurk; go 22") == "Planned 8 steps.\nYou lurk for 0 ticks.\n"
-  expect fate_of(visit.game, "ann") is none
-  visit.pass(100)
-  expect visit.game.take_news("ann").count("eyes you") > 5
-  expect visit.send("look").starts_with("Against rock 22: 17 edges.")
+  var play = ready_to_hunt()
+  _ = play.send("ann", "forget s")
+  _ = play.send("ann", "sketch s 22")
+  expect play.send("ann", "wear s; lurk; go 22") == "Planned 8 steps.\nYou lurk for 0 ticks.\n"
+  expect fate_of(play.game, "ann") is none
+  play.pass(100)
+  expect play.game.take_news("ann").count("eyes you") > 5
+  expect play.send("ann", "look").starts_with("Against rock 22: 17 edges.")
 
-  visit = Visit()
-  expect visit.send("go 31; blend") == "Planned 5 steps.\n"
+  play = ready_to_hunt()
+  expect play.send("ann", "go 31; blend") == "Planned 5 steps.\n"
 }
 
 test "stop drops the plan, and warns each time if keeping still gets the player spotted" {
-  var visit = Visit()
-  expect visit.send("stop") == "You keep still.\n"
-  expect visit.send("lurk; go 32; go den") == "Planned 4 steps.\nYou lurk for 0 ticks.\n"
-  visit.pass(2)
+  var play = ready_to_hunt()
+  expect play.send("ann", "stop") == "You keep still.\n"
+  expect play.send("ann", "lurk; go 32; go den") == "Planned 4 steps.\nYou lurk for 0 ticks.\n"
+  play.pass(2)
   for _ in 0..2 {
-    expect visit.send("stop") == "You keep still.\nWarning: Mabel spots you on rock 32 in 1 tick.\n"
-    expect visit.plan_size() == 0
+    expect play.send("ann", "stop")
+      == "You keep still.\nWarning: Mabel spots you on rock 32 in 1 tick.\n"
+    expect play.plan_size("ann") == 0
   }
 }
 
@@ -636,14 +614,17 @@ fn check_warning(reply: Str, game: Game, name: Name) {
 }
 
 // Orders that end on a rock with 15 to 24 edges showing, which the groupers may be slow to spot.
-fn Visit.near_miss(edit self, edit rng: Rng) -> Text {
-  @pass(rng.below(480))
+fn near_miss(edit play: Play, edit rng: Rng) -> Text {
+  play.pass(rng.below(480))
   place: Place = 10 * rng.between(1, 5) + rng.between(1, 5)
-  _ = @send("sketch it {place}")
+  _ = play.send("ann", "sketch it {place}")
   for _ in 0..20 {
-    if 15 <= Pose { place, skin: @game.wardrobe("ann").get("it") }.glare(@game.reef) <= 24 { break }
+    if 15 <= Pose { place, skin: play.game.wardrobe("ann").get("it") }.glare(play.game.reef) <= 24 {
+      break
+    }
+
     corners = [0, 1].map(_ => notation.cell_text(rng.below(8), rng.below(6)))
-    _ = @send("design it 5 {corners.join(":")} plum")
+    _ = play.send("ann", "design it 5 {corners.join(":")} plum")
   }
 
   "wear it; wait {rng.below(10)}; go {place}"
@@ -653,26 +634,26 @@ test "what's foretold of keeping still is what really happens, however far off" 
   set_time_limit(120s)
   var rng = random.new(1), late = 0, safe = 0
   for _ in 0..1000 {
-    var visit = Visit()
-    line = visit.near_miss(edit rng)
-    shown = visit.send("try {line}")
-    check_warning(visit.send("do"), visit.game, "ann")
+    var play = ready_to_hunt()
+    line = near_miss(edit play, edit rng)
+    shown = play.send("ann", "try {line}")
+    check_warning(play.send("ann", "do"), play.game, "ann")
 
     verdict = shown.lines()[shown.lines().size - 2]
-    match fate_of(visit.game, "ann") {
+    match fate_of(play.game, "ann") {
       none => {
         expect verdict.starts_with("You get through") and not verdict.contains("spots you")
         safe += 1
       }
-      some(fate) if fate.ticks <= visit.plan_size() => expect verdict == "{fate.words()}."
+      some(fate) if fate.ticks <= play.plan_size("ann") => expect verdict == "{fate.words()}."
       some(fate) => {
         expect verdict.starts_with("You get through") and verdict.ends_with(". {if_still(fate)}")
-        if fate.ticks > visit.plan_size() + 60 { late += 1 }
+        if fate.ticks > play.plan_size("ann") + 60 { late += 1 }
       }
     }
 
-    visit.pass(rng.below(visit.plan_size() + 10))
-    check_warning(visit.send("stop"), visit.game, "ann")
+    play.pass(rng.below(play.plan_size("ann") + 10))
+    check_warning(play.send("ann", "stop"), play.game, "ann")
   }
 
   expect late >= 3 and safe >= 10
