@@ -1,5 +1,5 @@
-import ./commands { Session }
 import ./helper
+import ./helpers { Play }
 import ./notation
 import ./refusal { Refusal }
 
@@ -18,18 +18,6 @@ test "a player who stops reading is told that news was lost" {
   expect not game.has_news("ann")
 }
 
-fn Game.order(edit self, name: Name, line: Str) -> Schedule { @plan(name, @cues_for(name, line)) }
-
-fn Game.run(edit self, ticks: Int) {
-  for _ in 0..ticks { @tick() }
-}
-
-fn game_with(players: [Name]) -> Game {
-  var game = Game(1)
-  for name in players { game.join(name) }
-  game
-}
-
 // Rock 23 has one crab, and this matches it perfectly.
 const dress_for_23 = "paint 1 all chalk; paint 2 b2:e4 coral; paint 3 d2:f3 moss|plum"
 
@@ -37,37 +25,37 @@ const dress_for_23 = "paint 1 all chalk; paint 2 b2:e4 coral; paint 3 d2:f3 moss
 const sneak_to_23 = "wait 17; go 23"
 
 test "a crab is caught after five ticks of waiting, and banked in the den" {
-  var game = game_with(["ann"])
-  _ = game.order("ann", "{dress_for_23}; {sneak_to_23}")
-  game.run(24 + 4)
-  expect game.octopus("ann").pose.place == 23 and game.octopus("ann").carried == 0
+  var play = Play(["ann"])
+  _ = play.send("ann", "{dress_for_23}; {sneak_to_23}")
+  play.pass(24 + 4)
+  expect play.game.octopus("ann").pose.place == 23 and play.game.octopus("ann").carried == 0
 
-  game.run(1)
-  expect game.octopus("ann").carried == 1 and game.nests.count_at(23) == 0
-  expect game.take_news("ann").contains("* You catch 1 crab!")
+  play.pass(1)
+  expect play.game.octopus("ann").carried == 1 and play.game.nests.count_at(23) == 0
+  expect play.game.take_news("ann").contains("* You catch 1 crab!")
 
-  _ = game.order("ann", "go n w w w den")
-  game.run(6)
-  expect game.octopus("ann").carried == 0 and game.octopus("ann").banked == 1
-  expect game.take_news("ann").contains("* You bank 1 crab, and now have 1.")
+  _ = play.send("ann", "go n w w w den")
+  play.pass(6)
+  expect play.game.octopus("ann").carried == 0 and play.game.octopus("ann").banked == 1
+  expect play.game.take_news("ann").contains("* You bank 1 crab, and now have 1.")
 }
 
 test "being spotted costs the crabs that are carried" {
-  var game = game_with(["ann"])
-  _ = game.order("ann", "{dress_for_23}; {sneak_to_23}; wait 5; paint 5 all pink")
-  game.run(50)
-  expect game.take_news("ann").contains("You drop 1 crab, and jet back to the den.")
-  expect game.octopus("ann").carried == 0 and game.octopus("ann").banked == 0
+  var play = Play(["ann"])
+  _ = play.send("ann", "{dress_for_23}; {sneak_to_23}; wait 5; paint 5 all pink")
+  play.pass(50)
+  expect play.game.take_news("ann").contains("You drop 1 crab, and jet back to the den.")
+  expect play.game.octopus("ann").carried == 0 and play.game.octopus("ann").banked == 0
 }
 
 test "the news gives the alarm as it stands, at each tick until a player is spotted" {
-  var game = game_with(["ann"]), warnings = 0
-  _ = game.order("ann", "paint 1 all chalk; go 31")
-  while game.players.at("ann").last_sighting?.is_spotted != true {
-    before = game.octopus("ann").alarm
-    game.tick()
-    alarm = game.octopus("ann").alarm
-    expect game.take_news("ann").contains("Alarm {alarm} of 100.") == (alarm > before)
+  var play = Play(["ann"]), warnings = 0
+  _ = play.send("ann", "paint 1 all chalk; go 31")
+  while play.game.players.at("ann").last_sighting?.is_spotted != true {
+    before = play.game.octopus("ann").alarm
+    play.pass(1)
+    alarm = play.game.octopus("ann").alarm
+    expect play.game.take_news("ann").contains("Alarm {alarm} of 100.") == (alarm > before)
     if alarm > before { warnings += 1 }
   }
 
@@ -76,42 +64,42 @@ test "the news gives the alarm as it stands, at each tick until a player is spot
 
 test "of two who wait on a rock, only the better disguised gets the crab" {
   (better, worse) = each(("ann", "bo"), ("bo", "ann"))
-  var game = game_with(["ann", "bo"])
-  _ = game.order(better, "{dress_for_23}; wait 17; go 23")
-  _ = game.order(worse, "{dress_for_23}; paint 4 h6 moss; wait 16; go 23")
-  game.run(30)
-  expect game.octopus(better).carried == 1 and game.octopus(worse).carried == 0
-  expect game.take_news(worse).contains("* {better} beats you to the crabs.")
+  var play = Play(["ann", "bo"])
+  _ = play.send(better, "{dress_for_23}; wait 17; go 23")
+  _ = play.send(worse, "{dress_for_23}; paint 4 h6 moss; wait 16; go 23")
+  play.pass(30)
+  expect play.game.octopus(better).carried == 1 and play.game.octopus(worse).carried == 0
+  expect play.game.take_news(worse).contains("* {better} beats you to the crabs.")
 }
 
 test "between equal disguises, a crab goes to the first name, whoever joined first" {
-  var game = game_with(each(["ann", "bo", "cy"], ["cy", "bo", "ann"]))
-  for name in ["bo", "ann", "cy"] { _ = game.order(name, "{dress_for_23}; {sneak_to_23}") }
-  game.run(30)
-  expect ["ann", "bo", "cy"].map(name => game.octopus(name).carried) == [1, 0, 0]
+  var play = Play(each(["ann", "bo", "cy"], ["cy", "bo", "ann"]))
+  for name in ["bo", "ann", "cy"] { _ = play.send(name, "{dress_for_23}; {sneak_to_23}") }
+  play.pass(30)
+  expect ["ann", "bo", "cy"].map(name => play.game.octopus(name).carried) == [1, 0, 0]
 }
 
 test "nests keep coming to an octopus that stays put, and it catches each of them once" {
-  var game = game_with(["ann"]), nests = copy game.nests, caught = 0
-  _ = game.order("ann", "{dress_for_23}; wait {each(17, 18)}; go 23")
+  var play = Play(["ann"]), nests = copy play.game.nests, caught = 0
+  _ = play.send("ann", "{dress_for_23}; wait {each(17, 18)}; go 23")
   for _ in 0..3000 {
-    game.tick()
-    me = game.octopus("ann")
+    play.pass(1)
+    me = play.game.octopus("ann")
     if me.pose.place == 23 and me.still_ticks >= 5 { caught += nests.raid(23) }
-    nests.restock(game.now, 1)
-    expect game.nests.rocks == nests.rocks and me.carried == caught
+    nests.restock(play.game.now, 1)
+    expect play.game.nests.rocks == nests.rocks and me.carried == caught
   }
 
   expect caught > 1
 }
 
 test "a player is told when a grouper comes in sight, and when the last one has gone" {
-  var game = game_with(["ann"]), was_watched = false, all_clears = 0
-  _ = game.order("ann", "{dress_for_23}; {sneak_to_23}")
+  var play = Play(["ann"]), was_watched = false, all_clears = 0
+  _ = play.send("ann", "{dress_for_23}; {sneak_to_23}")
   for _ in 0..200 {
-    game.tick()
-    heard = game.take_news("ann")
-    is_watched = groupers.watcher(game.octopus("ann").pose.place, game.now) is not none
+    play.pass(1)
+    heard = play.game.take_news("ann")
+    is_watched = groupers.watcher(play.game.octopus("ann").pose.place, play.game.now) is not none
     expect heard.contains("No grouper can see you now.") == (was_watched and not is_watched)
     if not heard.contains("eyes you") {
       expect heard.contains("and hasn't noticed you.") == (is_watched and not was_watched)
@@ -125,32 +113,32 @@ test "a player is told when a grouper comes in sight, and when the last one has 
 }
 
 test "stop warns of a spotting that's hundreds of ticks off" {
-  var game = game_with(["ann"]), session = Session { name: "ann" }
-  game.run(19)
+  var play = Play(["ann"])
+  play.pass(19)
   for line in ["sketch it 45", "design it 5 f4:f6 coral", "wear it; go 40 45"] {
-    _ = commands.run(edit game, edit session, line)
+    _ = play.send("ann", line)
   }
 
   // Bruno would notice 18 edges in tick 19, so it gets there with the groupers held at their start.
-  while not game.octopus("ann").plan.is_empty() {
-    _ = game.players.at_to_edit("ann").octopus.tick(game.reef, 0)
+  while not play.game.octopus("ann").plan.is_empty() {
+    _ = play.game.players.at_to_edit("ann").octopus.tick(play.game.reef, 0)
   }
 
-  me = copy game.octopus("ann")
-  expect me.pose.place == 45 and me.pose.glare(game.reef) == 18 and me.alarm == 0
-  expect commands.run(edit game, edit session, "stop")
+  me = copy play.game.octopus("ann")
+  expect me.pose.place == 45 and me.pose.glare(play.game.reef) == 18 and me.alarm == 0
+  expect play.send("ann", "stop")
     == "You keep still.\nWarning: Bruno spots you on rock 45 in 253 ticks.\n"
-  game.run(252)
-  expect not game.take_news("ann").contains("spots you")
-  game.run(1)
-  expect game.take_news("ann").contains("Bruno spots you!")
+  play.pass(252)
+  expect not play.game.take_news("ann").contains("spots you")
+  play.pass(1)
+  expect play.game.take_news("ann").contains("Bruno spots you!")
 }
 
 const mossy: Skin = notation.parse_skin("1 all moss")
 
 // Ann has listed her disguise for two crabs, as number 1, and Bo has three crabs.
 fn market_day() -> Game {
-  var game = game_with(["ann", "bo"])
+  var game = Play(["ann", "bo"]).game
   game.players.at_to_edit("bo").octopus.carry(3)
   game.tick()
   game.keep_disguise("ann", "mossy", mossy)
@@ -220,26 +208,26 @@ test "one player can't flood another with news" {
 // careful octopus moves only when the next rock will be unwatched for a while, and then changes
 // into the helper's sketch of it. The other kind stays bare and never waits.
 fn survives_trip(start: Size, goal: Place, is_careful: Bool) -> Bool {
-  var game = game_with(["ann"]), target = goal
-  game.run(start)
+  var play = Play(["ann"]), target = goal
+  play.pass(start)
   for _ in 0..1000 {
-    me = copy game.octopus("ann")
-    if game.players.at("ann").last_sighting?.is_spotted == true { return false }
+    me = copy play.game.octopus("ann")
+    if play.game.players.at("ann").last_sighting?.is_spotted == true { return false }
     if me.pose.place == goal and me.still_ticks >= 5 { target = places.den }
     if me.pose.place == places.den and target == places.den { return true }
 
     next = places.next_toward(me.pose.place, target)
     if me.plan.is_empty() and next != me.pose.place {
       if not is_careful {
-        _ = game.order("ann", "go {next}")
+        _ = play.send("ann", "go {next}")
       } else if me.alarm <= 10
-          and [1, 2, 3].all(soon => groupers.watcher(next, game.now + soon) is none) {
-        game.keep_disguise("ann", "next", helper.sketch(Skin {}, game.reef.rock(next)))
-        _ = game.order("ann", "go {next}; wear next")
+          and [1, 2, 3].all(soon => groupers.watcher(next, play.game.now + soon) is none) {
+        play.game.keep_disguise("ann", "next", helper.sketch(Skin {}, play.game.reef.rock(next)))
+        _ = play.send("ann", "go {next}; wear next")
       }
     }
 
-    game.tick()
+    play.pass(1)
   }
 
   panic("the groupers never left a gap")

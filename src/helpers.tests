@@ -3,13 +3,13 @@ import ./commands { Session }
 import ./game { Game }
 import ./names { Name }
 
-// A game on seed 1, with a session for each player. Tests type their lines through `send`, apart
+// A game, with a session for each player. Tests type their lines through `send`, apart
 // from those in main.tests, which use a connection.
 pub data Play { game: Game, sessions: Map<Name, Session> = Map() }
 
 // These players have just arrived, and there has been no tick yet.
-pub fn Play.new(players: [Name]) -> Play {
-  var play = Play { game: Game(1) }
+pub fn Play.new(players: [Name], seed: Int = 1) -> Play {
+  var play = Play { game: Game(seed) }
   for name in players { play.join(name) }
   play
 }

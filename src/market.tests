@@ -1,7 +1,8 @@
 // Compares the market with a plain one, through the lines that players type and read.
-import ./commands { Session }
+import ./helpers { Play }
 import ./notation
 import ./octopus { Pose }
+import ./refusal { Refusal }
 
 type Trader = ann | bo | cy
 type Label = a | b
@@ -88,13 +89,8 @@ fn PlainMarket.wardrobe(self, who: Trader) -> Text {
   if lines.is_empty() { "Your wardrobe is empty.\n" } else { lines.join("") }
 }
 
-// Returns none if the line is refused.
-fn Game.reply(edit self, who: Trader, line: Str) -> Text? {
-  var session = Session { name: who.name }
-  commands.run(edit self, edit session, line) catch _ { none }
-}
-
-fn Game.apply(edit self, who: Trader, deal: Deal) -> Bool {
+// Returns false if the deal is refused.
+fn make_deal(edit play: Play, who: Trader, deal: Deal) -> Bool {
   line = match deal {
     :design(label, disguise) => "design {label.name} {notation.skin_text(disguise)}"
     :sell(label, price) => "sell {label.name} {price}"
@@ -103,23 +99,20 @@ fn Game.apply(edit self, who: Trader, deal: Deal) -> Bool {
     :unsell(number) => "unsell {number}"
     :buy(number, label) => "buy {number} {label.name}"
     :rejoin => {
-      @leave(who.name)
-      @join(who.name) catch _ { return false }
+      play.game.leave(who.name)
+      play.join(who.name) catch _ { return false }
       return true
     }
   }
 
-  @reply(who, line) is not none
+  _ = play.send(who.name, line) catch _ { return false }
+  true
 }
 
 test "the market agrees with a plain one" (stock: [Skin; 3], deals: List<(Trader, Deal)>) {
-  var game = Game(1), plain = PlainMarket {}
-  for who in Trader.all {
-    game.join(who.name)
-    game.players.at_to_edit(who.name).octopus.carry(15)
-  }
-
-  game.tick()
+  var play = Play(["ann", "bo", "cy"]), plain = PlainMarket {}
+  for who in Trader.all { play.game.players.at_to_edit(who.name).octopus.carry(15) }
+  play.pass(1)
 
   // Everyone begins with a listing, so that most purchases have something to find.
   var opening = List<(Trader, Deal)>()
@@ -128,30 +121,29 @@ test "the market agrees with a plain one" (stock: [Skin; 3], deals: List<(Trader
   }
 
   for (who, deal) in opening + deals {
-    expect game.apply(who, deal) == plain.apply(who, deal)
+    expect make_deal(edit play, who, deal) == plain.apply(who, deal)
 
     // Looking at the market lets a player buy at a raised price, so this looks at a copy.
-    var glimpse = copy game
-    expect glimpse.reply(who, "market 47") == plain.page(47, game.reef)
+    var glimpse = copy play
+    expect glimpse.send(who.name, "market 47") == plain.page(47, play.game.reef)
     for each in Trader.all {
-      expect game.reply(each, "wardrobe") == plain.wardrobe(each)
-      expect game.octopus(each.name).banked == plain.crabs[Int(each)]
+      expect play.send(each.name, "wardrobe") == plain.wardrobe(each)
+      expect play.game.octopus(each.name).banked == plain.crabs[Int(each)]
     }
   }
 }
 
 test "away from the den, the market rates on that rock, and carried crabs can't be spent" {
-  var game = Game(1)
-  for name in ["ann", "bo"] { game.join(name) }
-  _ = game.reply(:ann, "design a 1 all chalk")
-  _ = game.reply(:ann, "sell a 1")
-  _ = game.reply(:bo, "go 31")
-  game.tick()
-  game.players.at_to_edit("bo").octopus.carry(2)
+  var play = Play(["ann", "bo"])
+  _ = play.send("ann", "design a 1 all chalk")
+  _ = play.send("ann", "sell a 1")
+  _ = play.send("bo", "go 31")
+  play.pass(1)
+  play.game.players.at_to_edit("bo").octopus.carry(2)
 
-  expect game.reply(:bo, "market") == "1: a from ann for 1 crab, 28 edges against rock 31\n"
-  expect game.reply(:bo, "buy 1 a") is none
-  expect game.reply(:bo, "who")
+  expect play.send("bo", "market") == "1: a from ann for 1 crab, 28 edges against rock 31\n"
+  expect play.send("bo", "buy 1 a") fails Refusal { .. }
+  expect play.send("bo", "who")
     == "ann: 0 banked, 0 carried, at the den\nbo: 0 banked, 2 carried, at rock 31\n"
 }
 
@@ -159,86 +151,88 @@ test "away from the den, the market rates on that rock, and carried crabs can't 
 
 // On seed 1, ann has listed stripy for 9 crabs as number 1, and bo has banked some crabs. The
 // tick has had no announcements, and nobody has news waiting.
-fn stripy_for_sale(crabs: Size = 0) -> Game {
-  var game = Game(1)
-  for name in ["ann", "bo"] { game.join(name) }
-  _ = game.send(:ann, "design stripy 1 all chalk, 2 b2:e5 coral|slate")
-  _ = game.send(:ann, "sell stripy 9")
-  game.players.at_to_edit("bo").octopus.carry(crabs)
-  game.tick()
-  for name in ["ann", "bo"] { _ = game.take_news(name) }
-  game
+fn stripy_for_sale(crabs: Size = 0) -> Play {
+  var play = Play(["ann", "bo"])
+  _ = play.send("ann", "design stripy 1 all chalk, 2 b2:e5 coral|slate")
+  _ = play.send("ann", "sell stripy 9")
+  play.game.players.at_to_edit("bo").octopus.carry(crabs)
+  play.pass(1)
+  for name in ["ann", "bo"] { _ = play.game.take_news(name) }
+  play
 }
 
-// Returns what the player reads, even if it's a refusal.
-fn Game.send(edit self, who: Trader, line: Str) -> Text {
-  var session = Session { name: who.name }
-  commands.run(edit self, edit session, line) catch refused { refused.reply() }
+fn savings(play: Play) -> (Size, Size) {
+  (play.game.octopus("ann").banked, play.game.octopus("bo").banked)
 }
-
-fn Game.savings(self) -> (Size, Size) { (@octopus("ann").banked, @octopus("bo").banked) }
 
 test "a new price is announced and shown at once, and the same price again isn't announced" {
-  var game = stripy_for_sale()
-  expect game.send(:ann, "price 1 2") == "Number 1 now costs 2 crabs.\n"
+  var play = stripy_for_sale()
+  expect play.send("ann", "price 1 2") == "Number 1 now costs 2 crabs.\n"
   for name in ["ann", "bo"] {
-    expect game.take_news(name) == "* ann now asks 2 crabs for stripy, number 1.\n"
+    expect play.game.take_news(name) == "* ann now asks 2 crabs for stripy, number 1.\n"
   }
 
-  expect game.send(:bo, "market 31") == "1: stripy from ann for 2 crabs, 0 edges against rock 31\n"
-  expect game.send(:ann, "price 1 2") == "Number 1 now costs 2 crabs.\n"
-  expect not game.has_news("ann") and not game.has_news("bo")
+  expect play.send("bo", "market 31") == "1: stripy from ann for 2 crabs, 0 edges against rock 31\n"
+  expect play.send("ann", "price 1 2") == "Number 1 now costs 2 crabs.\n"
+  expect not play.game.has_news("ann") and not play.game.has_news("bo")
 }
 
 test "a buyer pays the new price, and isn't refunded after a later cut" {
-  var game = stripy_for_sale(crabs: 3)
-  expect game.send(:bo, "buy 1 mine") == "! You haven't banked enough crabs.\n"
-  _ = game.send(:ann, "price 1 2")
-  _ = game.send(:bo, "market")
-  expect game.send(:bo, "buy 1 mine") == "Bought, and kept as mine.\n"
-  expect game.wardrobe("bo").get("mine") == game.wardrobe("ann").get("stripy")
-  expect game.savings() == (2, 1)
-  expect game.send(:ann, "price 1 1") == "Number 1 now costs 1 crab.\n"
-  expect game.savings() == (2, 1)
+  var play = stripy_for_sale(crabs: 3)
+  expect play.send("bo", "buy 1 mine") fails refusal.because("You haven't banked enough crabs.")
+  _ = play.send("ann", "price 1 2")
+  _ = play.send("bo", "market")
+  expect play.send("bo", "buy 1 mine") == "Bought, and kept as mine.\n"
+  expect play.game.wardrobe("bo").get("mine") == play.game.wardrobe("ann").get("stripy")
+  expect savings(play) == (2, 1)
+  expect play.send("ann", "price 1 1") == "Number 1 now costs 1 crab.\n"
+  expect savings(play) == (2, 1)
 }
 
 test "a listing whose disguise has been forgotten can become a gift of the copy that was listed" {
-  var game = stripy_for_sale()
+  var play = stripy_for_sale()
   for line in ["design stripy 1 all moss", "forget stripy", "price 1 0"] {
-    _ = game.send(:ann, line)
+    _ = play.send("ann", line)
   }
 
-  _ = game.take_news("ann")
-  for line in ["market", "buy 1 mine"] { _ = game.send(:bo, line) }
-  expect game.send(:bo, "wardrobe")
+  _ = play.game.take_news("ann")
+  for line in ["market", "buy 1 mine"] { _ = play.send("bo", line) }
+  expect play.send("bo", "wardrobe")
     == "design mine 1 all chalk, 2 b2:e5 coral|slate, 3 none, 4 none, 5 none\n"
-  expect not game.has_news("ann")
+  expect not play.game.has_news("ann")
 }
 
 test "price is refused as unsell and sell are, and then changes and announces nothing" {
-  var game = stripy_for_sale()
+  var play = stripy_for_sale()
   for price in [0, 9] {
-    expect game.send(:bo, "price 1 {price}") == "! That isn't yours.\n"
+    expect play.send("bo", "price 1 {price}") fails refusal.because("That isn't yours.")
   }
 
-  expect game.send(:ann, "price 2 1") == "! Nothing is for sale under that number.\n"
+  expect play.send("ann", "price 2 1") fails refusal.because(
+    "Nothing is for sale under that number."
+  )
   for price in ["-1", "two", "", "{Size.largest() + 1}"] {
-    reply = game.send(:ann, "price 1 {price}")
-    expect reply.starts_with("! ") and reply == game.send(:ann, "sell stripy {price}")
+    replies = ["price 1 {price}", "sell stripy {price}"].map(line => {
+      play.send("ann", line) catch refused { refused.reply() }
+    })
+
+    expect replies[0].starts_with("! ") and replies[0] == replies[1]
   }
 
-  expect game.send(:bo, "market 31") == "1: stripy from ann for 9 crabs, 0 edges against rock 31\n"
-  expect not game.has_news("ann") and not game.has_news("bo")
-  _ = game.send(:ann, "unsell 1")
-  expect game.send(:ann, "price 1 2") == "! Nothing is for sale under that number.\n"
+  expect play.send("bo", "market 31") == "1: stripy from ann for 9 crabs, 0 edges against rock 31\n"
+  expect not play.game.has_news("ann") and not play.game.has_news("bo")
+  _ = play.send("ann", "unsell 1")
+  expect play.send("ann", "price 1 2") fails refusal.because(
+    "Nothing is for sale under that number."
+  )
 }
 
 test "a price can be changed in a full stall, which stays full" {
-  var game = stripy_for_sale()
-  for _ in 0..4 { _ = game.send(:ann, "sell stripy 9") }
+  var play = stripy_for_sale()
+  for _ in 0..4 { _ = play.send("ann", "sell stripy 9") }
   price = each(4, Size.largest())
-  expect game.send(:ann, "price 3 {price}") == "Number 3 now costs {price.with_commas()} crabs.\n"
-  expect game.send(:bo, "market 31")
+  expect play.send("ann", "price 3 {price}") == "Number 3 now costs {price.with_commas()} crabs.\n"
+  expect play.send("bo", "market 31")
     == [1, 2, 3, 4, 5]
       .map(number => {
         crabs = if number == 3 { price } else { 9 }
@@ -246,48 +240,51 @@ test "a price can be changed in a full stall, which stays full" {
       })
       .join("")
 
-  expect game.send(:ann, "sell stripy 9").starts_with("! You can list 5")
+  expect play.send("ann", "sell stripy 9") fails refusal.because(
+    "You can list 5 disguises at a time. Unsell one first."
+  )
 }
 
 test "a sixth price in a tick isn't announced, but still takes effect" {
-  var game = stripy_for_sale()
-  _ = game.send(:ann, "price 1 9")  // This one is no change, so it uses up no announcement.
+  var play = stripy_for_sale()
+  _ = play.send("ann", "price 1 9")  // This one is no change, so it uses up no announcement.
   for price in reverse 3..9 {
-    expect game.send(:ann, "price 1 {price}") == "Number 1 now costs {price} crabs.\n"
+    expect play.send("ann", "price 1 {price}") == "Number 1 now costs {price} crabs.\n"
   }
 
-  game.join("cy")  // Arrivals share the same five.
-  expect game.take_news("bo")
+  play.join("cy")  // Arrivals share the same five.
+  expect play.game.take_news("bo")
     == [8, 7, 6, 5, 4].map(price => "* ann now asks {price} crabs for stripy, number 1.\n").join("")
-  expect game.send(:bo, "market 31") == "1: stripy from ann for 3 crabs, 0 edges against rock 31\n"
+  expect play.send("bo", "market 31") == "1: stripy from ann for 3 crabs, 0 edges against rock 31\n"
 }
 
 // ## Buying after a rise
 
 test "a seller can't raise a price under a buyer, whether or not the rise is announced" {
-  var game = stripy_for_sale(crabs: 20)
-  _ = game.send(:ann, "price 1 {each(0, 9)}")
-  _ = game.send(:bo, each("market", "who"))
-  for _ in 0..each(0, 5) { _ = game.send(:ann, "sell stripy 1") }
-  expect game.send(:ann, "price 1 20") == "Number 1 now costs 20 crabs.\n"
-  _ = game.take_news("ann")
+  var play = stripy_for_sale(crabs: 20)
+  _ = play.send("ann", "price 1 {each(0, 9)}")
+  _ = play.send("bo", each("market", "who"))
+  for _ in 0..each(0, 4) { _ = play.send("ann", "sell stripy 1") }
+  expect play.send("ann", "price 1 20") == "Number 1 now costs 20 crabs.\n"
+  _ = play.game.take_news("ann")
 
   // Time, news, a refused market and somebody else's look all leave the buyer protected.
-  game.tick()
-  _ = game.take_news("bo")
-  _ = game.send(:bo, "market 99")
-  _ = game.send(:ann, "market")
+  play.pass(1)
+  _ = play.game.take_news("bo")
+  expect play.send("bo", "market 99") fails Refusal { .. }
+  _ = play.send("ann", "market")
   for _ in 0..2 {
-    expect game.send(:bo, "buy 1 mine")
-      == "! The price has gone up to 20 crabs. Type market before you buy.\n"
+    expect play.send("bo", "buy 1 mine") fails refusal.because(
+      "The price has gone up to 20 crabs. Type market before you buy."
+    )
   }
 
-  expect game.savings() == (0, 20) and game.send(:bo, "wardrobe") == "Your wardrobe is empty.\n"
-  expect not game.has_news("ann")
+  expect savings(play) == (0, 20) and play.send("bo", "wardrobe") == "Your wardrobe is empty.\n"
+  expect not play.game.has_news("ann")
 
-  _ = game.send(:bo, each("market", "market 59"))
-  expect game.send(:bo, "buy 1 mine") == "Bought, and kept as mine.\n"
-  expect game.savings() == (20, 0)
+  _ = play.send("bo", each("market", "market 59"))
+  expect play.send("bo", "buy 1 mine") == "Bought, and kept as mine.\n"
+  expect savings(play) == (20, 0)
 }
 
 type Prices = List<Price> where it.size <= 6
@@ -297,35 +294,36 @@ test "a purchase goes through just when no price since the buyer's look was lowe
   shown: Price,
   later: Prices,
 ) {
-  var game = stripy_for_sale(crabs: 12)
-  for price in earlier + [shown] { _ = game.send(:ann, "price 1 {price}") }
-  _ = game.send(:bo, "market")
-  for price in later { _ = game.send(:ann, "price 1 {price}") }
+  var play = stripy_for_sale(crabs: 12)
+  for price in earlier + [shown] { _ = play.send("ann", "price 1 {price}") }
+  _ = play.send("bo", "market")
+  for price in later { _ = play.send("ann", "price 1 {price}") }
 
   asked = later.last() else shown
   is_fair = asked <= shown and later.all(price => asked <= price)
-  expect game.send(:bo, "buy 1 mine").starts_with("Bought") == is_fair
-  expect game.savings() == if is_fair { (asked, 12 - asked) } else { (0, 12) }
+  reply = play.send("bo", "buy 1 mine") catch refused { refused.reply() }
+  expect reply.starts_with("Bought") == is_fair
+  expect savings(play) == if is_fair { (asked, 12 - asked) } else { (0, 12) }
 }
 
 test "a rise doesn't hold up another listing, or a player who arrived after it" {
-  var game = stripy_for_sale(crabs: 10)
-  for line in ["sell stripy 1", "price 1 10"] { _ = game.send(:ann, line) }
-  expect game.send(:bo, "buy 2 mine") == "Bought, and kept as mine.\n"
-  expect game.send(:bo, "buy 1 other") == "! You haven't banked enough crabs.\n"
+  var play = stripy_for_sale(crabs: 10)
+  for line in ["sell stripy 1", "price 1 10"] { _ = play.send("ann", line) }
+  expect play.send("bo", "buy 2 mine") == "Bought, and kept as mine.\n"
+  expect play.send("bo", "buy 1 other") fails refusal.because("You haven't banked enough crabs.")
 
-  game.join("cy")
-  game.players.at_to_edit("cy").octopus.carry(10)
-  game.tick()
-  expect game.send(:cy, "buy 1 mine") == "Bought, and kept as mine.\n"
+  play.join("cy")
+  play.game.players.at_to_edit("cy").octopus.carry(10)
+  play.pass(1)
+  expect play.send("cy", "buy 1 mine") == "Bought, and kept as mine.\n"
 }
 
 test "changing a price over and over doesn't make its listing grow" {
-  var game = stripy_for_sale()
+  var play = stripy_for_sale()
   for price in 0..100 {
-    _ = game.send(:ann, "price 1 {price}")
-    _ = game.send(:ann, "market")
+    _ = play.send("ann", "price 1 {price}")
+    _ = play.send("ann", "market")
   }
 
-  expect game.listings.at(1).earlier_lows.size <= game.players.size()
+  expect play.game.listings.at(1).earlier_lows.size <= play.game.players.size()
 }

@@ -1,10 +1,12 @@
-test "the map has everyone and every crab where they are" (seed: u8, ticks: u8, goal: Place) {
-  var game = Game(seed)
-  for name in ["ann", "bo"] { game.join(name) }
-  for _ in 0..ticks { game.tick() }
-  _ = game.plan("bo", game.cues_for("bo", "go {goal}"))
-  for _ in 0..2 { game.tick() }
+import ./helpers { Play }
 
+test "the map has everyone and every crab where they are" (seed: u8, ticks: u8, goal: Place) {
+  var play = Play(["ann", "bo"], seed)
+  play.pass(ticks)
+  _ = play.send("bo", "go {goal}")
+  play.pass(2)
+
+  game = play.game
   lines = map(game, "bo", :plain).lines()
   for place in 10..60 {
     (line, left) = (2 * (place / 10 - 1), 7 * (place % 10))
