@@ -2,7 +2,7 @@
 import random { Rng }
 import ./forecast { Spotting }
 import ./groupers
-import ./helpers { Play, ready_to_hunt }
+import ./helpers { Play, ready_to_hunt, stripy, stripy_slots }
 import ./skin { Change }
 import ./wardrobe { Wardrobe }
 
@@ -175,7 +175,7 @@ test "the ticks after do are as try showed, though it was typed during another p
 
 test "do plans nothing once the rehearsal is out of date" {
   var play = Play(["ann"])
-  _ = play.send("ann", "design it 1 all chalk, 2 b2:e5 coral|slate")
+  _ = play.send("ann", "design it {stripy}")
   _ = play.send("ann", "wait; go 20")
   _ = play.send("ann", "try wear it; go s e")
   _ = play.send("ann", each("stop", "go n", "design it 1 all plum", "do"))
@@ -246,14 +246,12 @@ test "try refuses orders that the plan has no room for" {
 
 // ## Undoing
 
-const stripy = "design stripy 1 all chalk, 2 b2:e5 coral|slate"
-
 test "a bought disguise that's overwritten can be brought back" {
   var play = Play(["ann", "bob"])
-  for line in [stripy, "sell stripy 0"] { _ = play.send("ann", line) }
+  for line in ["design stripy {stripy}", "sell stripy 0"] { _ = play.send("ann", line) }
   for line in ["market", "buy 1 mine"] { _ = play.send("bob", line) }
 
-  undo = "design mine 1 all chalk, 2 b2:e5 coral|slate, 3 none, 4 none, 5 none"
+  undo = "design mine {stripy_slots}"
   expect play.send("bob", "save mine") == "Kept mine, with 0 of 5 patches.\nTo undo: {undo}\n"
   expect play.send("bob", undo)
     == "Kept mine, with 2 of 5 patches.\nTo undo: design mine 1 none, 2 none, 3 none, 4 none, 5 none\n"
@@ -263,12 +261,12 @@ test "a bought disguise that's overwritten can be brought back" {
 test "there's nothing to undo for a new or unchanged disguise, and a sketch is undone first" {
   var play = Play(["ann"])
   for _ in 0..2 {
-    expect play.send("ann", stripy) == "Kept stripy, with 2 of 5 patches.\n"
+    expect play.send("ann", "design stripy {stripy}") == "Kept stripy, with 2 of 5 patches.\n"
   }
 
   expect play.send("ann", "sketch stripy 23").lines()[..3] == [
     "Kept stripy, with 4 of 5 patches.",
-    "To undo: {stripy}, 3 none, 4 none, 5 none",
+    "To undo: design stripy {stripy_slots}",
     "Against rock 23: 0 edges.",
   ]
 }

@@ -1,3 +1,4 @@
+import ./helpers { stripy }
 import ./notation
 import ./places { Place }
 import ./reef { Reef }
@@ -36,6 +37,6 @@ test "a sketch starts over where a blend is stuck, but keeps handiwork that it c
   expect glare_of(blended(from_50, reef.rock(51)), reef.rock(51)) > 20
   expect glare_of(sketch(from_50, reef.rock(51)), reef.rock(51)) == 0
 
-  striped = notation.parse_skin("1 all chalk, 2 b2:e5 coral|slate")
+  striped = notation.parse_skin(stripy)
   expect sketch(striped, reef.rock(31)) == striped
 }

@@ -3,6 +3,7 @@ import net
 import tasks
 import server/scenarios { checkpoint, close, send_sigterm, wait, write_bytes }
 import ./help
+import ./helpers { stripy, stripy_slots }
 
 fn with_server(scenario: fn()) {
   scenarios.run(main, settings: ["--listen", "127.0.0.1:8090", "--tick", "10s"], scenario)
@@ -178,12 +179,11 @@ const greeting = "A Few Patches of Skin\nWhat is your name?\n"
 
 test "a player who ends their input gets their replies, and then one farewell" with scenarios {
   with_server(() => {
-    stripy = "design stripy 1 all chalk, 2 b2:e5 coral|slate"
-    heard = send_and_end("ann\n{stripy}\n{each("forget stripy", "quit\n")}")
+    heard = send_and_end("ann\ndesign stripy {stripy}\n{each("forget stripy", "quit\n")}")
     expect heard == greeting + help.welcome("ann") + """
       Kept stripy, with 2 of 5 patches.
       Paste these in next time:
-      {stripy}, 3 none, 4 none, 5 none
+      design stripy {stripy_slots}
       You leave with 0 crabs. Goodbye.
 
       """
@@ -344,7 +344,7 @@ test "disguises are designed, sketched, worn and pasted back in after a visit" w
     wait(20s)
     _ = send("ann", "save worn\nforget mine\nforget auto")
 
-    line = "design worn 1 all chalk, 2 b2:e5 coral|slate, 3 none, 4 none, 5 none"
+    line = "design worn {stripy_slots}"
     expect send("ann", "quit")
       == "Paste these in next time:\n{line}\nYou leave with 0 crabs. Goodbye.\n"
     close("ann")
@@ -513,7 +513,7 @@ test "a seller changes a price as help says, and everyone is told" with scenario
     join("bob")
     join("ann")
     expect send("ann", "help").contains("\n  price NUMBER PRICE  ")
-    _ = send("ann", "design stripy 1 all chalk, 2 b2:e5 coral|slate\nsell stripy 9")
+    _ = send("ann", "design stripy {stripy}\nsell stripy 9")
     _ = receive("bob")
 
     told = "* ann now asks 2 crabs for stripy, number 1.\n"

@@ -1,5 +1,5 @@
 // Compares the market with a plain one, through the lines that players type and read.
-import ./helpers { Play }
+import ./helpers { Play, stripy, stripy_slots }
 import ./notation
 import ./octopus { Pose }
 import ./refusal { Refusal }
@@ -153,7 +153,7 @@ test "away from the den, the market rates on that rock, and carried crabs can't 
 // tick has had no announcements, and nobody has news waiting.
 fn stripy_for_sale(crabs: Size = 0) -> Play {
   var play = Play(["ann", "bo"])
-  _ = play.send("ann", "design stripy 1 all chalk, 2 b2:e5 coral|slate")
+  _ = play.send("ann", "design stripy {stripy}")
   _ = play.send("ann", "sell stripy 9")
   play.game.players.at_to_edit("bo").octopus.carry(crabs)
   play.pass(1)
@@ -197,8 +197,7 @@ test "a listing whose disguise has been forgotten can become a gift of the copy 
 
   _ = play.game.take_news("ann")
   for line in ["market", "buy 1 mine"] { _ = play.send("bo", line) }
-  expect play.send("bo", "wardrobe")
-    == "design mine 1 all chalk, 2 b2:e5 coral|slate, 3 none, 4 none, 5 none\n"
+  expect play.send("bo", "wardrobe") == "design mine {stripy_slots}\n"
   expect not play.game.has_news("ann")
 }
 

@@ -1,8 +1,9 @@
+import ./helpers { stripy }
 import ./notation
 
 // Rock 31 of this reef is chalk with one striped patch.
 const test_reef = Reef(1)
-const perfect: Skin = notation.parse_skin("1 all chalk, 2 b2:e5 coral|slate")
+const perfect: Skin = notation.parse_skin(stripy)
 
 fn on_31(worn: Skin, alarm: Alarm = 0) -> Octopus {
   Octopus { pose: Pose { place: 31, skin: worn }, alarm }
