@@ -119,21 +119,27 @@ test "whatever players type, the rules hold and nothing panics" (moves: List<Mov
   }
 }
 
-type Order = go(Place) | paint(Change) | blend | pause
-type Orders = List<Order> where 1 <= it.size <= 3
+type Order = go(Place) | go_near(Place) | home | paint(Change) | blend | wait(Pause) | lurk
+type Pause = Int where it == 2 or it == 5
 
 fn order_text(it: Order) -> Text {
   match it {
     :go(place) => "go {place}"
+    :go_near(place) => "go {place - place % 10 / 2}"  // Lurks seldom get a player any farther.
+    :home => "go den"
     :paint(change) => "paint {notation.change_text(change)}"
     :blend => "blend"
-    :pause => "wait 2"
+    :wait(ticks) => "wait {ticks}"
+    :lurk => "lurk"
   }
 }
 
+// A lurk's length depends on when `do` is typed.
+type FixedOrders = List<Order> where 1 <= it.size <= 3 and not it.has(:lurk)
+
 // Reads the printed table back, so this covers the wording that the proofs leave out.
 test "the ticks after do are as try showed, though it was typed during another plan" (
-  tried: Orders,
+  tried: FixedOrders,
   start: u8,
   delay: Small,
 ) {
@@ -469,21 +475,10 @@ test "do keeps a lurk where it was shown, if a changed disguise leaves the steps
   expect play.send("ann", "plan").starts_with("paint 1 all chalk; wait; wait; wait; wait; paint 2")
 }
 
-type Part = lurk | go(Place) | blend | pause | home
-type Parts = List<Part> where it.size <= 4
-
-fn part_text(it: Part) -> Text {
-  match it {
-    :lurk => "lurk"
-    :go(place) => "go {place - place % 10 / 2}"
-    :blend => "blend"
-    :pause => "wait 5"
-    :home => "go den"
-  }
-}
+type Orders = List<Order> where it.size <= 5
 
 test "the printed forecast comes true, and a lurk keeps its promise, whatever another player does" (
-  parts: Parts,
+  tried: Orders,
   start: u8,
   head_start: Small,
   meddling: List<u8>,
@@ -494,7 +489,7 @@ test "the printed forecast comes true, and a lurk keeps its promise, whatever an
   _ = play.send("ann", "wear s; go 31")
   play.pass(head_start)
 
-  line = "{parts.map(part_text).join("; ")}; wait"
+  line = "{tried.map(order_text).join("; ")}; wait"
   shown = play.send("ann", "try {line}") catch _ {
     expect play.send("ann", line) fails Refusal { .. }
     expect play.plan_size("ann") == 3 - head_start
@@ -505,7 +500,7 @@ test "the printed forecast comes true, and a lurk keeps its promise, whatever an
   planned = play.send("ann", "do")
   lengths = shown.lines().filter(it => it.starts_with("You lurk"))
   expect planned.lines().filter(it => it.starts_with("You lurk")) == lengths
-  expect lengths.size == if parts.has(:lurk) { 1 } else { 0 }
+  expect lengths.size == if tried.has(:lurk) { 1 } else { 0 }
 
   forecasts = forecasts_in(shown)
   expect play.plan_size("ann") == earlier + forecasts.size
@@ -521,7 +516,7 @@ test "the printed forecast comes true, and a lurk keeps its promise, whatever an
     watcher = groupers.watcher(place, play.game.now)
     who = if watcher is some(it) { "{it.grouper.title} {it.distance}" } else { "-" }
     if me.last_sighting is some(seen) and seen.is_spotted {
-      expect not parts.has(:lurk)
+      expect not tried.has(:lurk)
       expect forecasts[tick - earlier - 1] == "{who} spotted"
       expect forecasts[tick - earlier..].all(it => it.is_empty())
       spotting = "{seen.watcher.grouper.title} spots you on rock {place} in {tick.with_noun("tick", "ticks")}.\n"
