@@ -2,9 +2,9 @@
 import random { Rng }
 import ./forecast { Spotting }
 import ./groupers
-import ./helpers { Play, ready_to_hunt, stripy, stripy_slots }
+import ./helpers { Play, ready_to_hunt, stripy }
 import ./skin { Change }
-import ./wardrobe { Wardrobe }
+import ./wardrobe { check_undo }
 
 type Who = ann | bo
 type Label = a | b
@@ -40,27 +40,6 @@ fn check_line(edit play: Play, name: Name, line: Str) {
   has_new_plan = play.game.octopus(name).plan != before.octopus.plan
   if has_new_plan or reply.starts_with("Planned") or reply.starts_with("You keep still") {
     check_warning(reply, play.game, name)
-  }
-}
-
-// A reply offers an undo exactly if a disguise was changed, and typing it brings the old one back.
-fn check_undo(reply: Str, before: Wardrobe, play: Play, name: Name) {
-  changed = before.disguises.filter_map((label, was) => {
-    if play.game.wardrobe(name).disguises.get(label) is some(it) and it != was {
-      label
-    } else {
-      none
-    }
-  })
-
-  expect reply.count("To undo") == changed.size
-  for label in changed {
-    undo = reply.lines()[1].strip_prefix("To undo: ") else panic("the undo isn't the second line")
-    expect undo.starts_with("design {label} ") and before.listing().lines().has(undo)
-
-    var undone = copy play
-    _ = undone.send(name, undo)
-    expect undone.game.wardrobe(name).disguises == before.disguises
   }
 }
 
@@ -201,36 +180,6 @@ test "do plans nothing for a player who has been spotted since the rehearsal" {
   expect play.game.octopus("ann").plan.is_empty()
 }
 
-// ## What players read
-
-test "a hint, typed back in, takes the match to just where it said" (worn: Skin, place: Place) {
-  var play = Play(["ann"])
-  play.game.keep_disguise("ann", "it", worn)
-
-  // After a blend, the helper has no hint left to give.
-  _ = play.send("ann", "wait; wear it; go {place}; {each("", "blend")}")
-  before = play.game.octopus("ann").planned_pose().glare(play.game.reef)
-  hint = play.send("ann", "hint").trim_prefix("After your plan: ").trim_suffix(".\n")
-  (line, promise) = hint.cut_text(" would take you from ")
-  if promise is none {
-    warning = views.warning(play.game, "ann")
-    expect play.send("ann", "blend") == "Planned 0 steps.\n{warning}"
-    return
-  }
-
-  reply = play.send("ann", line)
-  expect reply == "Planned 1 step.\n{views.warning(play.game, "ann")}"
-  after = play.game.octopus("ann").planned_pose().glare(play.game.reef)
-  expect after < before and promise == "{before.with_noun("edge", "edges")} to {after}"
-}
-
-test "a sketch is fitted to the rock that was named" (draft: Skin, place: Place) {
-  var play = Play(["ann"])
-  play.game.keep_disguise("ann", "it", draft)
-  _ = play.send("ann", "sketch it {place}")
-  expect play.game.wardrobe("ann").get("it") == helper.sketch(draft, play.game.reef.rock(place))
-}
-
 test "every one of a long line of orders is rehearsed and planned" {
   var play = Play(["ann"])
   line = List.filled(30, "go e; go w").join("; ")
@@ -248,44 +197,6 @@ test "try refuses orders that the plan has no room for" {
   }
 
   expect play.send("ann", "try go e").contains("go 31")
-}
-
-// ## Undoing
-
-test "a bought disguise that's overwritten can be brought back" {
-  var play = Play(["ann", "bob"])
-  for line in ["design stripy {stripy}", "sell stripy 0"] { _ = play.send("ann", line) }
-  for line in ["market", "buy 1 mine"] { _ = play.send("bob", line) }
-
-  undo = "design mine {stripy_slots}"
-  expect play.send("bob", "save mine") == "Kept mine, with 0 of 5 patches.\nTo undo: {undo}\n"
-  expect play.send("bob", undo)
-    == "Kept mine, with 2 of 5 patches.\nTo undo: design mine 1 none, 2 none, 3 none, 4 none, 5 none\n"
-  expect play.send("bob", "show mine 31").starts_with("Against rock 31: 0 edges.")
-}
-
-test "there's nothing to undo for a new or unchanged disguise, and a sketch is undone first" {
-  var play = Play(["ann"])
-  for _ in 0..2 {
-    expect play.send("ann", "design stripy {stripy}") == "Kept stripy, with 2 of 5 patches.\n"
-  }
-
-  expect play.send("ann", "sketch stripy 23").lines()[..3] == [
-    "Kept stripy, with 4 of 5 patches.",
-    "To undo: design stripy {stripy_slots}",
-    "Against rock 23: 0 edges.",
-  ]
-}
-
-test "any disguise can be brought back after any way of changing it" (
-  kept: Skin,
-  change: Change,
-  place: Place,
-) {
-  var play = Play(["ann"])
-  play.game.keep_disguise("ann", "it", kept)
-  line = each("save it", "design it {notation.change_text(change)}", "sketch it {place}")
-  check_line(edit play, "ann", line)
 }
 
 // ## Forecasts

@@ -1,7 +1,8 @@
-import ./helpers { stripy }
+import ./helpers { Play, stripy }
 import ./notation
 import ./places { Place }
 import ./reef { Reef }
+import ./views
 
 test "a rock of a few plain blocks is matched perfectly" {
   picture = notation.parse_skin("1 all sand, 2 b2:d4 moss, 3 f5:h6 plum").picture()
@@ -39,4 +40,34 @@ test "a sketch starts over where a blend is stuck, but keeps handiwork that it c
 
   striped = notation.parse_skin(stripy)
   expect sketch(striped, reef.rock(31)) == striped
+}
+
+// ## What players read
+
+test "a hint, typed back in, takes the match to just where it said" (worn: Skin, place: Place) {
+  var play = Play(["ann"])
+  play.game.keep_disguise("ann", "it", worn)
+
+  // After a blend, the helper has no hint left to give.
+  _ = play.send("ann", "wait; wear it; go {place}; {each("", "blend")}")
+  before = play.game.octopus("ann").planned_pose().glare(play.game.reef)
+  hint = play.send("ann", "hint").trim_prefix("After your plan: ").trim_suffix(".\n")
+  (line, promise) = hint.cut_text(" would take you from ")
+  if promise is none {
+    warning = views.warning(play.game, "ann")
+    expect play.send("ann", "blend") == "Planned 0 steps.\n{warning}"
+    return
+  }
+
+  reply = play.send("ann", line)
+  expect reply == "Planned 1 step.\n{views.warning(play.game, "ann")}"
+  after = play.game.octopus("ann").planned_pose().glare(play.game.reef)
+  expect after < before and promise == "{before.with_noun("edge", "edges")} to {after}"
+}
+
+test "a sketch is fitted to the rock that was named" (draft: Skin, place: Place) {
+  var play = Play(["ann"])
+  play.game.keep_disguise("ann", "it", draft)
+  _ = play.send("ann", "sketch it {place}")
+  expect play.game.wardrobe("ann").get("it") == sketch(draft, play.game.reef.rock(place))
 }

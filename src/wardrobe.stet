@@ -39,13 +39,3 @@ pub fn Wardrobe.listing(self) -> Text {
 pub fn design_line(name: Name, disguise: Skin) -> Text {
   "design {name} {notation.skin_text(disguise)}\n"
 }
-
-test "a full wardrobe takes no new disguise, but an old one can be changed" {
-  var wardrobe = Wardrobe()
-  for i in 0..50 { wardrobe.put("d{i}", Skin {}) }
-  expect wardrobe.put("more", Skin {}) fails refusal.Refusal { .. }
-  wardrobe.put("d0", notation.parse_skin("1 all moss"))
-  wardrobe.forget("d1")
-  wardrobe.put("more", Skin {})
-  expect wardrobe.get("d1") fails refusal.Refusal { .. }
-}
