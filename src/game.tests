@@ -18,6 +18,13 @@ test "a player who stops reading is told that news was lost" {
   expect not game.has_news("ann")
 }
 
+// No ticks pass, and the groupers judge each step from where they start.
+pub fn finish_plan_as_at_tick_0(edit game: Game, name: Name) {
+  while not game.octopus(name).plan.is_empty() {
+    _ = game.players.at_to_edit(name).octopus.tick(game.reef, 0)
+  }
+}
+
 // Rock 23 has one crab, and this matches it perfectly.
 const dress_for_23 = "paint 1 all chalk; paint 2 b2:e4 coral; paint 3 d2:f3 moss|plum"
 
@@ -110,28 +117,6 @@ test "a player is told when a grouper comes in sight, and when the last one has 
   }
 
   expect all_clears >= 3
-}
-
-test "stop warns of a spotting that's hundreds of ticks off" {
-  var play = Play(["ann"])
-  play.pass(19)
-  for line in ["sketch it 45", "design it 5 f4:f6 coral", "wear it; go 40 45"] {
-    _ = play.send("ann", line)
-  }
-
-  // Bruno would notice 18 edges in tick 19, so it gets there with the groupers held at their start.
-  while not play.game.octopus("ann").plan.is_empty() {
-    _ = play.game.players.at_to_edit("ann").octopus.tick(play.game.reef, 0)
-  }
-
-  me = copy play.game.octopus("ann")
-  expect me.pose.place == 45 and me.pose.glare(play.game.reef) == 18 and me.alarm == 0
-  expect play.send("ann", "stop")
-    == "You keep still.\nWarning: Bruno spots you on rock 45 in 253 ticks.\n"
-  play.pass(252)
-  expect not play.game.take_news("ann").contains("spots you")
-  play.pass(1)
-  expect play.game.take_news("ann").contains("Bruno spots you!")
 }
 
 const mossy: Skin = notation.parse_skin("1 all moss")
