@@ -1,8 +1,75 @@
-// Compares a schedule with what really happens to an octopus, for every choice of lengths.
 import random { Rng }
 import ./helper
+import ./helpers { ready_to_hunt }
 import ./skin { Skin }
 import ./wardrobe { Wardrobe }
+
+// ## What players read
+
+test "a lurk waits until the whole line is safe, though it may be noticed" {
+  var play = ready_to_hunt(), highest = 0
+  _ = play.send("ann", "wear s; go 23; wait 5; go den")
+  _ = play.send("ann", "stop")
+  expect play.send("ann", "wear s; lurk; go 23; wait 5; go den")
+    == "Planned 19 steps.\nYou lurk for 4 ticks.\n"
+  expect play.send("ann", "plan").contains("coral|slate; wait; wait; wait; wait; go 31;")
+  for _ in 0..19 {
+    play.pass(1)
+    highest = max(highest, play.game.octopus("ann").alarm)
+  }
+
+  expect highest == 82 and not play.game.take_news("ann").contains("spots you")
+}
+
+test "a tie goes to the longest first lurk" {
+  var play = ready_to_hunt()
+  expect play.send("ann", "try wear s; wait 3; go 23; wait 6; go den").contains("You get through")
+  expect play.send("ann", "wear s; lurk; go 23; wait 5; lurk; go den")
+    == "Planned 19 steps.\nYou lurk for 4 and 0 ticks.\n"
+}
+
+test "a line that no lengths make safe is refused at its obstacle, and another lurk can mend it" {
+  var play = ready_to_hunt()
+  expect play.send("ann", "wear d; lurk; go 35; wait 5; go den") fails Refusal {
+    reason: "No lurking gets you past step 17, go 33, on rock 33.",
+    preface: "",
+  }
+
+  expect play.plan_size("ann") == 0
+  expect play.send("ann", "wear d; lurk; go 35; wait 5; lurk; go den")
+    == "Planned 27 steps.\nYou lurk for 3 and 4 ticks.\n"
+}
+
+test "a lurk is refused if the earlier plan gets the player spotted" {
+  var play = ready_to_hunt()
+  _ = play.send("ann", "go 39")
+  expect play.send("ann", each("lurk; go den", "lurk")) fails Refusal {
+    reason: "Your earlier plan gets you spotted: Bruno spots you on rock 36 in 6 ticks.",
+    preface: "",
+  }
+
+  expect play.plan_size("ann") == 9
+}
+
+test "lurks get only the room that the plan and the line's other steps leave" {
+  var play = ready_to_hunt()
+  _ = play.send("ann", "wait 5")
+  line = "wear s; lurk; go 34; wait 5; go den"
+  expect play.send("ann", "{line}; wait 41") fails Refusal {
+    reason: "A plan can have at most 60 steps.",
+    preface: "",
+  }
+
+  expect play.send("ann", "{line}; wait 31") fails Refusal { .. }
+  expect play.send("ann", "{line}; wait 30") == "Planned 55 steps.\nYou lurk for 10 ticks.\n"
+}
+
+expect Schedule { steps: [], lengths: [1] }.lengths_text() == "You lurk for 1 tick.\n"
+
+expect Schedule { steps: [], lengths: [2, 0, 1] }.lengths_text()
+  == "You lurk for 2, 0 and 1 ticks.\n"
+
+// ## Against real ticks, for every choice of lengths
 
 // `passed` is how many of the line's steps it took unspotted, not counting its lurks' waits.
 data Trial { lengths: List<Size>, steps: List<Step>, passed: Int, is_safe: Bool }
@@ -94,8 +161,3 @@ fn refusal_of(me: Octopus, cues: [Cue], reef: Reef, now: Size) -> Text {
   _ = schedule(me, cues, reef, now) catch refused { return refused.reason }
   "it was planned"
 }
-
-expect Schedule { steps: [], lengths: [1] }.lengths_text() == "You lurk for 1 tick.\n"
-
-expect Schedule { steps: [], lengths: [2, 0, 1] }.lengths_text()
-  == "You lurk for 2, 0 and 1 ticks.\n"
