@@ -1,7 +1,20 @@
 import ./helper
 import ./helpers { Play }
-import ./notation
-import ./refusal { Refusal }
+
+// Rock 23 has one crab, and this matches it perfectly.
+const dress_for_23 = "paint 1 all chalk; paint 2 b2:e4 coral; paint 3 d2:f3 moss|plum"
+
+// After three ticks of painting, this slips past the groupers and arrives at tick 24.
+const sneak_to_23 = "wait 17; go 23"
+
+// No ticks pass, and the groupers judge each step from where they start.
+pub fn finish_plan_as_at_tick_0(edit game: Game, name: Name) {
+  while not game.octopus(name).plan.is_empty() {
+    _ = game.players.at_to_edit(name).octopus.tick(game.reef, 0)
+  }
+}
+
+// ## News
 
 test "a player who stops reading is told that news was lost" {
   var game = Game(1)
@@ -18,18 +31,40 @@ test "a player who stops reading is told that news was lost" {
   expect not game.has_news("ann")
 }
 
-// No ticks pass, and the groupers judge each step from where they start.
-pub fn finish_plan_as_at_tick_0(edit game: Game, name: Name) {
-  while not game.octopus(name).plan.is_empty() {
-    _ = game.players.at_to_edit(name).octopus.tick(game.reef, 0)
+test "the news gives the alarm as it stands, at each tick until a player is spotted" {
+  var play = Play(["ann"]), warnings = 0
+  _ = play.send("ann", "paint 1 all chalk; go 31")
+  while play.game.players.at("ann").last_sighting?.is_spotted != true {
+    before = play.game.octopus("ann").alarm
+    play.pass(1)
+    alarm = play.game.octopus("ann").alarm
+    expect play.game.take_news("ann").contains("Alarm {alarm} of 100.") == (alarm > before)
+    if alarm > before { warnings += 1 }
   }
+
+  expect warnings >= 3
 }
 
-// Rock 23 has one crab, and this matches it perfectly.
-const dress_for_23 = "paint 1 all chalk; paint 2 b2:e4 coral; paint 3 d2:f3 moss|plum"
+test "a player is told when a grouper comes in sight, and when the last one has gone" {
+  var play = Play(["ann"]), was_watched = false, all_clears = 0
+  _ = play.send("ann", "{dress_for_23}; {sneak_to_23}")
+  for _ in 0..200 {
+    play.pass(1)
+    heard = play.game.take_news("ann")
+    is_watched = groupers.watcher(play.game.octopus("ann").pose.place, play.game.now) is not none
+    expect heard.contains("No grouper can see you now.") == (was_watched and not is_watched)
+    if not heard.contains("eyes you") {
+      expect heard.contains("and hasn't noticed you.") == (is_watched and not was_watched)
+    }
 
-// After three ticks of painting, this slips past the groupers and arrives at tick 24.
-const sneak_to_23 = "wait 17; go 23"
+    if was_watched and not is_watched { all_clears += 1 }
+    was_watched = is_watched
+  }
+
+  expect all_clears >= 3
+}
+
+// ## Crabs
 
 test "a crab is caught after five ticks of waiting, and banked in the den" {
   var play = Play(["ann"])
@@ -53,20 +88,6 @@ test "being spotted costs the crabs that are carried" {
   play.pass(50)
   expect play.game.take_news("ann").contains("You drop 1 crab, and jet back to the den.")
   expect play.game.octopus("ann").carried == 0 and play.game.octopus("ann").banked == 0
-}
-
-test "the news gives the alarm as it stands, at each tick until a player is spotted" {
-  var play = Play(["ann"]), warnings = 0
-  _ = play.send("ann", "paint 1 all chalk; go 31")
-  while play.game.players.at("ann").last_sighting?.is_spotted != true {
-    before = play.game.octopus("ann").alarm
-    play.pass(1)
-    alarm = play.game.octopus("ann").alarm
-    expect play.game.take_news("ann").contains("Alarm {alarm} of 100.") == (alarm > before)
-    if alarm > before { warnings += 1 }
-  }
-
-  expect warnings >= 3
 }
 
 test "of two who wait on a rock, only the better disguised gets the crab" {
@@ -98,93 +119,6 @@ test "nests keep coming to an octopus that stays put, and it catches each of the
   }
 
   expect caught > 1
-}
-
-test "a player is told when a grouper comes in sight, and when the last one has gone" {
-  var play = Play(["ann"]), was_watched = false, all_clears = 0
-  _ = play.send("ann", "{dress_for_23}; {sneak_to_23}")
-  for _ in 0..200 {
-    play.pass(1)
-    heard = play.game.take_news("ann")
-    is_watched = groupers.watcher(play.game.octopus("ann").pose.place, play.game.now) is not none
-    expect heard.contains("No grouper can see you now.") == (was_watched and not is_watched)
-    if not heard.contains("eyes you") {
-      expect heard.contains("and hasn't noticed you.") == (is_watched and not was_watched)
-    }
-
-    if was_watched and not is_watched { all_clears += 1 }
-    was_watched = is_watched
-  }
-
-  expect all_clears >= 3
-}
-
-const mossy: Skin = notation.parse_skin("1 all moss")
-
-// Ann has listed her disguise for two crabs, as number 1, and Bo has three crabs.
-fn market_day() -> Game {
-  var game = Play(["ann", "bo"]).game
-  game.players.at_to_edit("bo").octopus.carry(3)
-  game.tick()
-  game.keep_disguise("ann", "mossy", mossy)
-  expect game.sell("ann", "mossy", 2) == 1
-  game
-}
-
-test "a buyer gets the disguise as it was listed, for as long as the crabs last" {
-  var game = market_day()
-  game.keep_disguise("ann", "mossy", Skin {})
-  game.buy("bo", 1, "mine")
-  expect game.wardrobe("bo").get("mine") == mossy
-  expect game.octopus("ann").banked == 2 and game.octopus("bo").banked == 1
-  expect game.buy("bo", 1, "again") fails Refusal {
-    reason: "You haven't banked enough crabs.",
-    preface: "",
-  }
-}
-
-test "a seller can't swap a dearer listing in under the same number" {
-  var game = market_day()
-  game.unsell("ann", 1)
-  expect game.sell("ann", "mossy", 3) == 2
-  expect game.buy("bo", 1, "mine") fails Refusal { .. }
-}
-
-test "a buyer whose wardrobe is full pays nothing" {
-  var game = market_day()
-  for i in 0..50 { game.keep_disguise("bo", "d{i}", Skin {}) }
-  expect game.buy("bo", 1, "mine") fails Refusal { .. }
-  expect game.octopus("ann").banked == 0 and game.octopus("bo").banked == 3
-}
-
-test "listings are limited, belong to their seller, and leave with them" {
-  var game = market_day()
-  expect game.unsell("bo", 1) fails Refusal { reason: "That isn't yours.", preface: "" }
-  expect game.buy("ann", 1, "mine") fails Refusal {
-    reason: "That's your own listing.",
-    preface: "",
-  }
-
-  for _ in 0..4 { _ = game.sell("ann", "mossy", 0) }
-  expect game.sell("ann", "mossy", 0) fails Refusal { .. }
-
-  game.leave("ann")
-  game.join("ann")
-  expect game.listings.is_empty()
-}
-
-test "one player can't flood another with news" {
-  var game = market_day()
-  _ = game.sell("ann", "mossy", 0)
-  _ = game.take_news("ann")
-  game.tick()
-  for _ in 0..100 {
-    game.buy("bo", 2, "free")
-    game.leave("bo")
-    game.join("bo")
-  }
-
-  expect game.take_news("ann").lines().size == 5
 }
 
 // ## Balance

@@ -1,136 +1,76 @@
-// Compares the market with a plain one, through the lines that players type and read.
 import ./helpers { Play, stripy, stripy_slots }
 import ./notation
 import ./octopus { Pose }
 import ./refusal { Refusal }
 
-type Trader = ann | bo | cy
-type Label = a | b
-type Price = Int where 0 <= it <= 12
-type Number = Int where 0 <= it <= 4
+// ## Selling and buying
 
-type Deal =
-  | design(Label, Skin)
-  | sell(Label, Price)
-  | price(Number, Price)
-  | unsell(Number)
-  | buy(Number, Label)
-  | browse
-  | rejoin
+const mossy: Skin = notation.parse_skin("1 all moss")
 
-data Offer { number: Int, seller: Trader, label: Label, disguise: Skin, price: Int }
-
-type PlainMarket {
-  crabs: [Int; 3] = [15, 15, 15],
-  disguises: Map<(Trader, Label), Skin> = Map(),
-  offers: List<Offer> = [],
-  last_number: Int = 0,
-  replaced: List<(Trader, Offer)> = [],  // the repriced offers that each trader may have in mind
+// Ann has listed her disguise for two crabs, as number 1, and Bo has three crabs.
+fn market_day() -> Game {
+  var game = Play(["ann", "bo"]).game
+  game.players.at_to_edit("bo").octopus.carry(3)
+  game.tick()
+  game.keep_disguise("ann", "mossy", mossy)
+  expect game.sell("ann", "mossy", 2) == 1
+  game
 }
 
-// Returns false if the deal is refused.
-fn PlainMarket.apply(edit self, who: Trader, deal: Deal) -> Bool {
-  match deal {
-    :design(label, disguise) => @disguises[(who, label)] = disguise
-    :sell(label, price) => {
-      disguise = @disguises.get((who, label)) else return false
-      if @offers.count(it => it.seller == who) == 5 { return false }
-      @last_number += 1
-      @offers.push(Offer { number: @last_number, seller: who, label, disguise, price })
-    }
-    :price(number, price) => {
-      at = @offers.find_where(it => it.number == number and it.seller == who) else return false
-      for other in Trader.all { @replaced.push((other, @offers[at])) }
-      @offers[at].price = price
-    }
-    :unsell(number) => {
-      at = @offers.find_where(it => it.number == number and it.seller == who) else return false
-      _ = @offers.remove(at)
-    }
-    :buy(number, label) => {
-      offer = @offers.first_where(it => it.number == number and it.seller != who) else return false
-      if @disguises.has((who, label)) or @crabs[Int(who)] < offer.price { return false }
-      for (other, was) in @replaced {
-        if other == who and was.number == number and was.price < offer.price { return false }
-      }
+test "a buyer gets the disguise as it was listed, for as long as the crabs last" {
+  var game = market_day()
+  game.keep_disguise("ann", "mossy", Skin {})
+  game.buy("bo", 1, "mine")
+  expect game.wardrobe("bo").get("mine") == mossy
+  expect game.octopus("ann").banked == 2 and game.octopus("bo").banked == 1
+  expect game.buy("bo", 1, "again") fails Refusal {
+    reason: "You haven't banked enough crabs.",
+    preface: "",
+  }
+}
 
-      @disguises[(who, label)] = offer.disguise
-      @crabs[Int(who)] -= offer.price
-      @crabs[Int(offer.seller)] += offer.price
-    }
-    :browse => @replaced.retain(it => it.0 != who)
-    :rejoin => {
-      @replaced.retain(it => it.0 != who)
-      @crabs[Int(who)] = 0
-      @disguises.retain((key, _) => key.0 != who)
-      @offers.retain(it => it.seller != who)
-    }
+test "a seller can't swap a dearer listing in under the same number" {
+  var game = market_day()
+  game.unsell("ann", 1)
+  expect game.sell("ann", "mossy", 3) == 2
+  expect game.buy("bo", 1, "mine") fails Refusal { .. }
+}
+
+test "a buyer whose wardrobe is full pays nothing" {
+  var game = market_day()
+  for i in 0..50 { game.keep_disguise("bo", "d{i}", Skin {}) }
+  expect game.buy("bo", 1, "mine") fails Refusal { .. }
+  expect game.octopus("ann").banked == 0 and game.octopus("bo").banked == 3
+}
+
+test "listings are limited, belong to their seller, and leave with them" {
+  var game = market_day()
+  expect game.unsell("bo", 1) fails Refusal { reason: "That isn't yours.", preface: "" }
+  expect game.buy("ann", 1, "mine") fails Refusal {
+    reason: "That's your own listing.",
+    preface: "",
   }
 
-  true
+  for _ in 0..4 { _ = game.sell("ann", "mossy", 0) }
+  expect game.sell("ann", "mossy", 0) fails Refusal { .. }
+
+  game.leave("ann")
+  game.join("ann")
+  expect game.listings.is_empty()
 }
 
-fn PlainMarket.page(self, place: Place, reef: Reef) -> Text {
-  if @offers.is_empty() { return "Nothing is for sale.\n" }
-  rated = @offers.map(it => (Pose { place, skin: it.disguise }.glare(reef), it))
-  lines = rated.sorted_by(((edges, _)) => edges).map(((edges, it)) => {
-    offer = "{it.label.name} from {it.seller.name} for {it.price.with_noun("crab", "crabs")}"
-    "{it.number}: {offer}, {edges.with_noun("edge", "edges")} against rock {place}\n"
-  })
-
-  lines.join("")
-}
-
-fn PlainMarket.wardrobe(self, who: Trader) -> Text {
-  lines = Label.all.filter_map(label => {
-    "design {label.name} {notation.skin_text(try @disguises.get((who, label)))}\n"
-  })
-
-  if lines.is_empty() { "Your wardrobe is empty.\n" } else { lines.join("") }
-}
-
-// Returns false if the deal is refused.
-fn make_deal(edit play: Play, who: Trader, deal: Deal) -> Bool {
-  line = match deal {
-    :design(label, disguise) => "design {label.name} {notation.skin_text(disguise)}"
-    :sell(label, price) => "sell {label.name} {price}"
-    :price(number, price) => "price {number} {price}"
-    :browse => "market"
-    :unsell(number) => "unsell {number}"
-    :buy(number, label) => "buy {number} {label.name}"
-    :rejoin => {
-      play.game.leave(who.name)
-      play.join(who.name) catch _ { return false }
-      return true
-    }
+test "one player can't flood another with news" {
+  var game = market_day()
+  _ = game.sell("ann", "mossy", 0)
+  _ = game.take_news("ann")
+  game.tick()
+  for _ in 0..100 {
+    game.buy("bo", 2, "free")
+    game.leave("bo")
+    game.join("bo")
   }
 
-  _ = play.send(who.name, line) catch _ { return false }
-  true
-}
-
-test "the market agrees with a plain one" (stock: [Skin; 3], deals: List<(Trader, Deal)>) {
-  var play = Play(["ann", "bo", "cy"]), plain = PlainMarket {}
-  for who in Trader.all { play.game.players.at_to_edit(who.name).octopus.carry(15) }
-  play.pass(1)
-
-  // Everyone begins with a listing, so that most purchases have something to find.
-  var opening = List<(Trader, Deal)>()
-  for at, who in Trader.all {
-    opening.append([(who, :design(:a, stock[at])), (who, :sell(:a, 5 * at))])
-  }
-
-  for (who, deal) in opening + deals {
-    expect make_deal(edit play, who, deal) == plain.apply(who, deal)
-
-    // Looking at the market lets a player buy at a raised price, so this looks at a copy.
-    var glimpse = copy play
-    expect glimpse.send(who.name, "market 47") == plain.page(47, play.game.reef)
-    for each in Trader.all {
-      expect play.send(each.name, "wardrobe") == plain.wardrobe(each)
-      expect play.game.octopus(each.name).banked == plain.crabs[Int(each)]
-    }
-  }
+  expect game.take_news("ann").lines().size == 5
 }
 
 test "away from the den, the market rates on that rock, and carried crabs can't be spent" {
@@ -325,4 +265,135 @@ test "changing a price over and over doesn't make its listing grow" {
   }
 
   expect play.game.listings.at(1).earlier_lows.size <= play.game.players.size()
+}
+
+// ## Against a plain market, through the lines that players type and read
+
+type Trader = ann | bo | cy
+type Label = a | b
+type Price = Int where 0 <= it <= 12
+type Number = Int where 0 <= it <= 4
+
+type Deal =
+  | design(Label, Skin)
+  | sell(Label, Price)
+  | price(Number, Price)
+  | unsell(Number)
+  | buy(Number, Label)
+  | browse
+  | rejoin
+
+data Offer { number: Int, seller: Trader, label: Label, disguise: Skin, price: Int }
+
+type PlainMarket {
+  crabs: [Int; 3] = [15, 15, 15],
+  disguises: Map<(Trader, Label), Skin> = Map(),
+  offers: List<Offer> = [],
+  last_number: Int = 0,
+  replaced: List<(Trader, Offer)> = [],  // the repriced offers that each trader may have in mind
+}
+
+// Returns false if the deal is refused.
+fn PlainMarket.apply(edit self, who: Trader, deal: Deal) -> Bool {
+  match deal {
+    :design(label, disguise) => @disguises[(who, label)] = disguise
+    :sell(label, price) => {
+      disguise = @disguises.get((who, label)) else return false
+      if @offers.count(it => it.seller == who) == 5 { return false }
+      @last_number += 1
+      @offers.push(Offer { number: @last_number, seller: who, label, disguise, price })
+    }
+    :price(number, price) => {
+      at = @offers.find_where(it => it.number == number and it.seller == who) else return false
+      for other in Trader.all { @replaced.push((other, @offers[at])) }
+      @offers[at].price = price
+    }
+    :unsell(number) => {
+      at = @offers.find_where(it => it.number == number and it.seller == who) else return false
+      _ = @offers.remove(at)
+    }
+    :buy(number, label) => {
+      offer = @offers.first_where(it => it.number == number and it.seller != who) else return false
+      if @disguises.has((who, label)) or @crabs[Int(who)] < offer.price { return false }
+      for (other, was) in @replaced {
+        if other == who and was.number == number and was.price < offer.price { return false }
+      }
+
+      @disguises[(who, label)] = offer.disguise
+      @crabs[Int(who)] -= offer.price
+      @crabs[Int(offer.seller)] += offer.price
+    }
+    :browse => @replaced.retain(it => it.0 != who)
+    :rejoin => {
+      @replaced.retain(it => it.0 != who)
+      @crabs[Int(who)] = 0
+      @disguises.retain((key, _) => key.0 != who)
+      @offers.retain(it => it.seller != who)
+    }
+  }
+
+  true
+}
+
+fn PlainMarket.page(self, place: Place, reef: Reef) -> Text {
+  if @offers.is_empty() { return "Nothing is for sale.\n" }
+  rated = @offers.map(it => (Pose { place, skin: it.disguise }.glare(reef), it))
+  lines = rated.sorted_by(((edges, _)) => edges).map(((edges, it)) => {
+    offer = "{it.label.name} from {it.seller.name} for {it.price.with_noun("crab", "crabs")}"
+    "{it.number}: {offer}, {edges.with_noun("edge", "edges")} against rock {place}\n"
+  })
+
+  lines.join("")
+}
+
+fn PlainMarket.wardrobe(self, who: Trader) -> Text {
+  lines = Label.all.filter_map(label => {
+    "design {label.name} {notation.skin_text(try @disguises.get((who, label)))}\n"
+  })
+
+  if lines.is_empty() { "Your wardrobe is empty.\n" } else { lines.join("") }
+}
+
+// Returns false if the deal is refused.
+fn make_deal(edit play: Play, who: Trader, deal: Deal) -> Bool {
+  line = match deal {
+    :design(label, disguise) => "design {label.name} {notation.skin_text(disguise)}"
+    :sell(label, price) => "sell {label.name} {price}"
+    :price(number, price) => "price {number} {price}"
+    :browse => "market"
+    :unsell(number) => "unsell {number}"
+    :buy(number, label) => "buy {number} {label.name}"
+    :rejoin => {
+      play.game.leave(who.name)
+      play.join(who.name) catch _ { return false }
+      return true
+    }
+  }
+
+  _ = play.send(who.name, line) catch _ { return false }
+  true
+}
+
+test "the market agrees with a plain one" (stock: [Skin; 3], deals: List<(Trader, Deal)>) {
+  var play = Play(["ann", "bo", "cy"]), plain = PlainMarket {}
+  for who in Trader.all { play.game.players.at_to_edit(who.name).octopus.carry(15) }
+  play.pass(1)
+
+  // Everyone begins with a listing, so that most purchases have something to find.
+  var opening = List<(Trader, Deal)>()
+  for at, who in Trader.all {
+    opening.append([(who, :design(:a, stock[at])), (who, :sell(:a, 5 * at))])
+  }
+
+  for (who, deal) in opening + deals {
+    expect make_deal(edit play, who, deal) == plain.apply(who, deal)
+
+    // Looking at the market lets a player buy at a raised price, so this looks at a copy.
+    var glimpse = copy play
+    expect glimpse.send(who.name, "market 47") == plain.page(47, play.game.reef)
+    for each in Trader.all {
+      expect play.send(each.name, "wardrobe") == plain.wardrobe(each)
+      expect play.game.octopus(each.name).banked == plain.crabs[Int(each)]
+    }
+  }
 }
