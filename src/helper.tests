@@ -65,6 +65,13 @@ test "a hint, typed back in, takes the match to just where it said" (worn: Skin,
   expect after < before and promise == "{before.with_noun("edge", "edges")} to {after}"
 }
 
+test "a hint says so if the helper is stuck short of a perfect match" {
+  var play = Play(["ann"])
+  expect play.send("ann", "go 35; blend") == "Planned 10 steps.\n"
+  expect play.send("ann", "hint")
+    == "After your plan: The helper can't improve on 13 edges. Perhaps you can.\n"
+}
+
 test "a sketch is fitted to the rock that was named" (draft: Skin, place: Place) {
   var play = Play(["ann"])
   play.game.keep_disguise("ann", "it", draft)

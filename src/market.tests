@@ -59,6 +59,29 @@ test "listings are limited, belong to their seller, and leave with them" {
   expect game.listings.is_empty()
 }
 
+test "a listing is announced, its withdrawal isn't, and its number isn't used again" {
+  var play = Play(["bob", "ann"])
+  _ = play.game.take_news("bob")
+  for line in ["design stripy {stripy}", "sell stripy 1"] { _ = play.send("ann", line) }
+  for name in ["ann", "bob"] {
+    expect play.game.take_news(name) == "* ann lists stripy for 1 crab, as number 1.\n"
+  }
+
+  expect play.send("ann", "unsell 1") == "Taken off the market.\n"
+  expect not play.game.has_news("ann") and not play.game.has_news("bob")
+  expect play.send("ann", "sell stripy 1") == "Listed as number 2.\n"
+}
+
+test "a seller is told of a sale" {
+  var play = Play(["bob", "ann"])
+  play.game.players.at_to_edit("bob").octopus.carry(1)
+  play.pass(1)
+  for line in ["design stripy {stripy}", "sell stripy 1"] { _ = play.send("ann", line) }
+  _ = play.game.take_news("ann")
+  _ = play.send("bob", "buy 1 mine")
+  expect play.game.take_news("ann") == "* bob buys stripy from you for 1 crab.\n"
+}
+
 test "one player can't flood another with news" {
   var game = market_day()
   _ = game.sell("ann", "mossy", 0)
@@ -224,6 +247,30 @@ test "a seller can't raise a price under a buyer, whether or not the rise is ann
   _ = play.send("bo", each("market", "market 59"))
   expect play.send("bo", "buy 1 mine") == "Bought, and kept as mine.\n"
   expect savings(play) == (20, 0)
+}
+
+test "any other reason to refuse a purchase is given before a rise" {
+  var play = Play(["ann"])
+  for line in ["design stripy {stripy}", "sell stripy 0"] { _ = play.send("ann", line) }
+  play.join("bob")
+  _ = play.send("bob", "design mine 1 all moss")
+  _ = play.send("ann", "price 1 3")
+  expect play.send("bob", "buy 1 mine") fails refusal.because(
+    "You already have a disguise called mine."
+  )
+
+  // Too few crabs come before a full wardrobe, too.
+  for i in 0..each(0, 49) { _ = play.send("bob", "save d{i}") }
+  expect play.send("bob", "buy 1 other") fails refusal.because("You haven't banked enough crabs.")
+}
+
+test "a full wardrobe is given as the reason before a rise" {
+  var play = stripy_for_sale(crabs: 10)
+  for i in 0..50 { _ = play.send("bo", "save d{i}") }
+  _ = play.send("ann", "price 1 10")
+  expect play.send("bo", "buy 1 mine") fails refusal.because(
+    "A wardrobe holds 50 disguises. Forget one first."
+  )
 }
 
 type Prices = List<Price> where it.size <= 6

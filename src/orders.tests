@@ -1,3 +1,4 @@
+import ./helpers { Play }
 import ./places { Place }
 import ./refusal { Refusal }
 
@@ -19,6 +20,21 @@ test "nobody swims off the reef, or wraps around it" {
     reason: "The reef ends there.",
     preface: "",
   }
+}
+
+test "a bad rock or a bad wait is explained, and plans nothing" {
+  var play = Play(["ann"])
+  for line in ["go up", "go 60"] {
+    expect play.send("ann", line) fails refusal.because(
+      "Go n, s, e, w or to a rock. The rocks are numbered 10 to 59."
+    )
+  }
+
+  for line in ["wait -1", "go e; wait soon"] {
+    expect play.send("ann", line) fails refusal.because("Wait for a number of ticks.")
+  }
+
+  expect play.send("ann", "plan") == "You have nothing planned.\n"
 }
 
 test "a plan has room for 60 steps" {

@@ -19,3 +19,12 @@ test "the map has everyone and every crab where they are" (seed: u8, ticks: u8, 
     expect marks.count("c") == game.nests.count_at(place)
   }
 }
+
+test "the map ends with its key, the groupers' headings and how the player stands" {
+  var play = Play(["ann"])
+  expect play.send("ann", "map").lines().last_items(3) == [
+    "@ you  & other octopuses  G grouper  c crab",
+    "Mabel 12>13, Bruno 15>16, Olga 28>29",
+    "You're at the den, with 40 edges showing. Alarm 0.",
+  ]
+}

@@ -12,6 +12,30 @@ test "a full wardrobe takes no new disguise, but an old one can be changed" {
   expect wardrobe.get("d1") fails refusal.Refusal { .. }
 }
 
+test "a full wardrobe refuses a new save or sketch, but an old disguise can be saved over" {
+  var play = Play(["ann"])
+  for i in 0..50 { _ = play.send("ann", "design d{i} 1 all moss") }
+  for line in ["save extra", "sketch extra 23"] {
+    expect play.send("ann", line) fails refusal.because(
+      "A wardrobe holds 50 disguises. Forget one first."
+    )
+  }
+
+  expect play.send("ann", "save d0") == """
+    Kept d0, with 0 of 5 patches.
+    To undo: design d0 1 all moss, 2 none, 3 none, 4 none, 5 none
+
+    """
+}
+
+test "a design's last patch for a slot is kept, and a disguise is forgotten only once" {
+  var play = Play(["ann"])
+  expect play.send("ann", "design x 1 all moss, 1 a1 sand") == "Kept x, with 1 of 5 patches.\n"
+  expect play.send("ann", "wardrobe") == "design x 1 a1 sand, 2 none, 3 none, 4 none, 5 none\n"
+  expect play.send("ann", "forget x") == "Forgot x.\n"
+  expect play.send("ann", "forget x") fails refusal.because("You have no disguise called x.")
+}
+
 // ## Undoing
 
 // A reply offers an undo exactly if a disguise was changed, and typing it brings the old one back.
