@@ -15,12 +15,20 @@ pub data Outlook { watcher: Watcher?, alarm: Level }
 pub data Spotting { grouper: Grouper, place: Place, ticks: Size }
 
 // There's an outlook for each tick from the next, up to any that the octopus is spotted in.
-pub data Forecast { outlooks: List<Outlook> = [], spotting: Spotting? = none }
+pub data Forecast {
+  outlooks: List<Outlook> = [],
+  final_alarm: Level,  // after those ticks
+  spotting: Spotting? = none,
+}
 
 // Follows an octopus through its plan, and then through some `later` steps.
 pub fn of(me: Octopus, later: [Step], reef: Reef, now: Size) -> Forecast {
   spec steps = me.plan + later
   claim (result.spotting is none) == is_safe(me, steps, reef, now)
+  claim if result.spotting is none {
+    result.final_alarm == level_after(me.pose, me.alarm, steps, reef, now)
+  }
+
   claim result.outlooks.size == (result.spotting?.ticks else steps.size) <= steps.size
   claim every at, it in result.outlooks {
     is_safe(me, steps[..at], reef, now) and it.is_at_end_of(me, steps[..at + 1], reef, now)
@@ -33,11 +41,11 @@ pub fn of(me: Octopus, later: [Step], reef: Reef, now: Size) -> Forecast {
       and it.place == me.pose.after_all(steps[..it.ticks]).place
   }
 
-  var ahead = Forecast {}, pose = me.pose, alarm = me.alarm
+  var outlooks = List<Outlook>(), pose = me.pose, alarm = me.alarm
   for done, step in me.plan + later {
     invariant pose == me.pose.after_all(steps[..done])
     invariant alarm == level_after(me.pose, me.alarm, steps[..done], reef, now)
-    invariant every at, it in ahead.outlooks {
+    invariant every at, it in outlooks {
       is_safe(me, steps[..at], reef, now) and it.is_at_end_of(me, steps[..at + 1], reef, now)
     }
 
@@ -45,17 +53,17 @@ pub fn of(me: Octopus, later: [Step], reef: Reef, now: Size) -> Forecast {
     watcher = groupers.watcher(pose.place, now + done + 1)
     level = alarm_after(alarm, rise(pose.glare(reef), step, watcher))
     prove level == level_after(me.pose, me.alarm, steps[..done + 1], reef, now)
-    ahead.outlooks.push(Outlook { watcher, alarm: level })
+    outlooks.push(Outlook { watcher, alarm: level })
     if watcher is some(it) and level == octopus.alarm_limit {
       proof safe_all_along(me, steps, done + 1, reef, now)
-      ahead.spotting = Spotting { grouper: it.grouper, place: pose.place, ticks: done + 1 }
-      return ahead
+      spotting = Spotting { grouper: it.grouper, place: pose.place, ticks: done + 1 }
+      return Forecast { outlooks, final_alarm: level, spotting }
     }
 
     alarm = level
   }
 
-  ahead
+  Forecast { outlooks, final_alarm: alarm }
 }
 
 // Looks past those steps too, as the octopus keeps still. It's none only if that's safe for ever.
@@ -71,12 +79,10 @@ pub fn first_spotting(me: Octopus, later: [Step], reef: Reef, now: Size) -> Spot
     return it
   }
 
-  var pose = me.pose
-  for step in me.plan + later { pose = pose.after(step) }
-  prove pose == me.pose.after_all(steps)
+  pose = me.pose.after_steps(me.plan + later)
   glare = pose.glare(reef)
 
-  var alarm: Alarm = ahead.outlooks.last()?.alarm else me.alarm, ticks = ahead.outlooks.size
+  var alarm: Alarm = ahead.final_alarm, ticks = ahead.outlooks.size
   loop {
     invariant ticks >= steps.size and alarm == level_in(ticks, me, steps, reef, now)
     decreases octopus.alarm_limit - alarm
@@ -249,19 +255,21 @@ proof fn cycles_stay_calm(
   now: Size,
 ) {
   require steps.size <= from <= ticks
-  require level_in(from + 480, me, steps, reef, now) <= level_in(from, me, steps, reef, now)
+  require level_in(from + groupers.cycle, me, steps, reef, now)
+    <= level_in(from, me, steps, reef, now)
   decreases ticks - from
 
-  claim level_in(ticks + 480, me, steps, reef, now) <= level_in(ticks, me, steps, reef, now)
+  claim level_in(ticks + groupers.cycle, me, steps, reef, now)
+    <= level_in(ticks, me, steps, reef, now)
 
   if ticks > from {
     cycles_stay_calm(from, ticks - 1, me, steps, reef, now)
     pose = me.pose.after_all(steps)
     prove 0
-        <= rise_at(pose, :wait, reef, now + ticks + 480)
+        <= rise_at(pose, :wait, reef, now + ticks + groupers.cycle)
         <= rise_at(pose, :wait, reef, now + ticks) by {
-      if now + ticks + 480 <= Size.largest() {
-        groupers.watching_repeats(pose.place, now + ticks, now + ticks + 480)
+      if now + ticks + groupers.cycle <= Size.largest() {
+        groupers.watching_repeats(pose.place, now + ticks, now + ticks + groupers.cycle)
       }
     }
   }
@@ -276,16 +284,18 @@ proof fn a_calm_cycle_is_enough(
   now: Size,
 ) {
   require steps.size <= from
-  require level_in(from + 480, me, steps, reef, now) <= level_in(from, me, steps, reef, now) < 100
+  require level_in(from + groupers.cycle, me, steps, reef, now)
+    <= level_in(from, me, steps, reef, now)
+    < 100
   decreases ticks
 
   claim level_in(ticks, me, steps, reef, now) < 100
 
-  if ticks <= from + 480 {
-    spotted_for_good(ticks, from + 480, me, steps, reef, now)
+  if ticks <= from + groupers.cycle {
+    spotted_for_good(ticks, from + groupers.cycle, me, steps, reef, now)
   } else {
-    a_calm_cycle_is_enough(from, ticks - 480, me, steps, reef, now)
-    cycles_stay_calm(from, ticks - 480, me, steps, reef, now)
+    a_calm_cycle_is_enough(from, ticks - groupers.cycle, me, steps, reef, now)
+    cycles_stay_calm(from, ticks - groupers.cycle, me, steps, reef, now)
   }
 }
 

@@ -28,5 +28,6 @@ test "a forecast is what the ticks then do" (
     outlooks.push(Outlook { watcher: groupers.watcher(place, start + ticks), alarm })
   }
 
-  expect ahead == Forecast { outlooks, spotting }
+  final_alarm = if spotting is none { me.alarm } else { 100 }
+  expect ahead == Forecast { outlooks, final_alarm, spotting }
 }

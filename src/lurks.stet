@@ -49,7 +49,7 @@ pub fn schedule(me: Octopus, cues: [Cue], reef: Reef, now: Size) -> Schedule {
     fail refusal.because("Your earlier plan gets you spotted: {it.words()}.")
   }
 
-  alarm = earlier.outlooks.last()?.alarm else me.alarm
+  alarm = earlier.final_alarm
   room = octopus.max_plan_size - me.plan.size - fixed.size
   legs = legs_for(cues, me.planned_pose(), reef, now + me.plan.size)
   prove every other: List<Size> {
@@ -123,11 +123,10 @@ fn spell_out(cues: [Cue], lengths: [Size]) -> List<Step> {
 
 // It's about the last of the steps, and gives its number, since a line often repeats a step.
 fn no_way_past(steps: [Step], start: Pose) -> Refusal {
-  var pose = start
-  for step in steps { pose = pose.after(step) }
+  place = start.after_steps(steps).place
   last = steps.last() else panic("a lurk is never an obstacle, since it can be zero")
   refusal.because(
-    "No lurking gets you past step {steps.size}, {orders.step_text(last)}, on {places.title(pose.place)}."
+    "No lurking gets you past step {steps.size}, {orders.step_text(last)}, on {places.title(place)}."
   )
 }
 

@@ -26,6 +26,15 @@ pub fn Pose.after(self, step: Step) -> Pose {
   }
 }
 
+pub fn Pose.after_steps(self, steps: [Step]) -> Pose {
+  claim result == @after_all(steps)
+
+  var pose = self
+  for step in steps { pose = pose.after(step) }
+  pose
+}
+
+// What claims write for `after_steps`.
 pub spec fn Pose.after_all(self, steps: [Step]) -> Pose {
   last = steps.last() else return self
   @after_all(steps[..steps.size - 1]).after(last)
@@ -61,9 +70,7 @@ pub spec fn Octopus.is_at_rest_since(self, was: Octopus) -> Bool {
 pub fn Octopus.planned_pose(self) -> Pose {
   claim result == @pose.after_all(@plan)
 
-  var pose = @pose
-  for step in @plan { pose = pose.after(step) }
-  pose
+  @pose.after_steps(@plan)
 }
 
 pub fn plan_too_long() -> Refusal {

@@ -21,7 +21,7 @@ pub fn verdict(me: Octopus, steps: [Step], reef: Reef, now: Size) -> Text {
   ahead = forecast.of(me, steps, reef, now)
   if ahead.spotting is some(it) { return "{it.words()}.\n" }
 
-  through = "You get through, with an alarm of {ahead.outlooks.last()?.alarm else me.alarm}."
+  through = "You get through, with an alarm of {ahead.final_alarm}."
   spotting = forecast.first_spotting(me, steps, reef, now) else return "{through}\n"
   "{through} {spotting.words_if_still()}.\n"
 }
