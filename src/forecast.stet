@@ -26,7 +26,7 @@ pub fn of(me: Octopus, later: [Step], reef: Reef, now: Size) -> Forecast {
   spec steps = me.plan + later
   claim (result.spotting is none) == is_safe(me, steps, reef, now)
   claim if result.spotting is none {
-    result.final_alarm == level_after(me.pose, me.alarm, steps, reef, now)
+    result.final_alarm == level_after_steps(me.pose, me.alarm, steps, reef, now)
   }
 
   claim result.outlooks.size == (result.spotting?.ticks else steps.size) <= steps.size
@@ -44,7 +44,7 @@ pub fn of(me: Octopus, later: [Step], reef: Reef, now: Size) -> Forecast {
   var outlooks = List<Outlook>(), pose = me.pose, alarm = me.alarm
   for done, step in me.plan + later {
     invariant pose == me.pose.after_all(steps[..done])
-    invariant alarm == level_after(me.pose, me.alarm, steps[..done], reef, now)
+    invariant alarm == level_after_steps(me.pose, me.alarm, steps[..done], reef, now)
     invariant every at, it in outlooks {
       is_safe(me, steps[..at], reef, now) and it.is_at_end_of(me, steps[..at + 1], reef, now)
     }
@@ -52,7 +52,7 @@ pub fn of(me: Octopus, later: [Step], reef: Reef, now: Size) -> Forecast {
     pose = pose.after(step)
     watcher = groupers.watcher(pose.place, now + done + 1)
     level = alarm_after(alarm, rise(pose.glare(reef), step, watcher))
-    prove level == level_after(me.pose, me.alarm, steps[..done + 1], reef, now)
+    prove level == level_after_steps(me.pose, me.alarm, steps[..done + 1], reef, now)
     outlooks.push(Outlook { watcher, alarm: level })
     if watcher is some(it) and level == octopus.alarm_limit {
       proof safe_all_along(me, steps, done + 1, reef, now)
@@ -75,7 +75,7 @@ pub fn first_spotting(me: Octopus, later: [Step], reef: Reef, now: Size) -> Spot
 
   ahead = of(me, later, reef, now)
   if ahead.spotting is some(it) {
-    prove level_in(it.ticks, me, steps, reef, now) == 100
+    prove level_after_ticks(it.ticks, me, steps, reef, now) == 100
     return it
   }
 
@@ -84,18 +84,18 @@ pub fn first_spotting(me: Octopus, later: [Step], reef: Reef, now: Size) -> Spot
 
   var alarm: Alarm = ahead.final_alarm, ticks = ahead.outlooks.size
   loop {
-    invariant ticks >= steps.size and alarm == level_in(ticks, me, steps, reef, now)
+    invariant ticks >= steps.size and alarm == level_after_ticks(ticks, me, steps, reef, now)
     decreases octopus.alarm_limit - alarm
 
     before = alarm
     spec from = ticks
     for done in 0..groupers.cycle {
-      invariant ticks == from + done and alarm == level_in(ticks, me, steps, reef, now)
+      invariant ticks == from + done and alarm == level_after_ticks(ticks, me, steps, reef, now)
 
       ticks += 1
       watcher = groupers.watcher(pose.place, now + ticks)
       level = alarm_after(alarm, rise(glare, :wait, watcher))
-      prove level == level_in(ticks, me, steps, reef, now)
+      prove level == level_after_ticks(ticks, me, steps, reef, now)
       if watcher is some(it) and level == octopus.alarm_limit {
         return Spotting { grouper: it.grouper, place: pose.place, ticks }
       }
@@ -105,7 +105,7 @@ pub fn first_spotting(me: Octopus, later: [Step], reef: Reef, now: Size) -> Spot
 
     // Each cycle brings the same watchers, and a lower alarm is never worse.
     if alarm <= before {
-      prove every any_ticks: Size { level_in(any_ticks, me, steps, reef, now) < 100 } by {
+      prove every any_ticks: Size { level_after_ticks(any_ticks, me, steps, reef, now) < 100 } by {
         a_calm_cycle_is_enough(from, any_ticks, me, steps, reef, now)
       }
 
@@ -141,9 +141,9 @@ pub fn Spotting.words_if_still(self) -> Text {
 // ## Terms for claims
 
 // The alarm after these steps, starting at the tick after `now`. Once it's 100, it stays there.
-pub spec fn level_after(start: Pose, level: Int, steps: [Step], reef: Reef, now: Int) -> Int {
+pub spec fn level_after_steps(start: Pose, level: Int, steps: [Step], reef: Reef, now: Int) -> Int {
   last = steps.last() else return level
-  before = level_after(start, level, steps[..steps.size - 1], reef, now)
+  before = level_after_steps(start, level, steps[..steps.size - 1], reef, now)
   next_level(before, rise_at(start.after_all(steps), last, reef, now + steps.size))
 }
 
@@ -164,35 +164,36 @@ spec fn watcher_at(place: Place, tick: Int) -> Watcher? {
 
 // It wouldn't be spotted if it took these steps from where it is now.
 pub spec fn is_safe(me: Octopus, steps: [Step], reef: Reef, now: Int) -> Bool {
-  level_after(me.pose, me.alarm, steps, reef, now) < 100
+  level_after_steps(me.pose, me.alarm, steps, reef, now) < 100
 }
 
-// Its alarm in so many ticks, if it takes these steps and then keeps still.
-pub spec fn level_in(ticks: Int, me: Octopus, steps: [Step], reef: Reef, now: Int) -> Int {
+// Its alarm in so many ticks, if it takes these steps and then keeps still. This carries
+// `level_after_steps` on past the last step, since a list of steps can't go on for ever.
+pub spec fn level_after_ticks(ticks: Int, me: Octopus, steps: [Step], reef: Reef, now: Int) -> Int {
   claim result >= 0
 
   if ticks <= steps.size {
-    return level_after(me.pose, me.alarm, steps[..max(ticks, 0)], reef, now)
+    return level_after_steps(me.pose, me.alarm, steps[..max(ticks, 0)], reef, now)
   }
 
-  before = level_in(ticks - 1, me, steps, reef, now)
+  before = level_after_ticks(ticks - 1, me, steps, reef, now)
   next_level(before, rise_at(me.pose.after_all(steps), :wait, reef, now + ticks))
 }
 
 pub spec fn is_safe_for_ever(me: Octopus, steps: [Step], reef: Reef, now: Int) -> Bool {
-  every ticks: Size { level_in(ticks, me, steps, reef, now) < 100 }
+  every ticks: Size { level_after_ticks(ticks, me, steps, reef, now) < 100 }
 }
 
 // It has the tick in which the alarm reaches 100, and the rock and the watcher of that tick.
 pub spec fn Spotting.is_first(self, me: Octopus, steps: [Step], reef: Reef, now: Int) -> Bool {
-  level_in(@ticks - 1, me, steps, reef, now) < 100
-    and level_in(@ticks, me, steps, reef, now) == 100
+  level_after_ticks(@ticks - 1, me, steps, reef, now) < 100
+    and level_after_ticks(@ticks, me, steps, reef, now) == 100
     and @place == me.pose.after_all(steps[..min(@ticks, steps.size)]).place
     and @grouper == watcher_at(@place, now + @ticks)?.grouper
 }
 
 spec fn Outlook.is_at_end_of(self, me: Octopus, steps: [Step], reef: Reef, now: Int) -> Bool {
-  @alarm == level_after(me.pose, me.alarm, steps, reef, now)
+  @alarm == level_after_steps(me.pose, me.alarm, steps, reef, now)
     and @watcher == watcher_at(me.pose.after_all(steps).place, now + steps.size)
 }
 
@@ -206,9 +207,9 @@ pub proof fn levels_join(
   reef: Reef,
   now: Int,
 ) {
-  spec midway = level_after(start, level, first, reef, now)
-  claim level_after(start, level, first + rest, reef, now)
-    == level_after(start.after_all(first), midway, rest, reef, now + first.size)
+  spec midway = level_after_steps(start, level, first, reef, now)
+  claim level_after_steps(start, level, first + rest, reef, now)
+    == level_after_steps(start.after_all(first), midway, rest, reef, now + first.size)
 
   if rest.size > 0 {
     levels_join(start, level, first, rest[..rest.size - 1], reef, now)
@@ -218,8 +219,8 @@ pub proof fn levels_join(
 
 pub proof fn first_step(start: Pose, level: Int, step: Step, rest: [Step], reef: Reef, now: Int) {
   spec next = next_level(level, rise_at(start.after(step), step, reef, now + 1))
-  claim level_after(start, level, [step] + rest, reef, now)
-    == level_after(start.after(step), next, rest, reef, now + 1)
+  claim level_after_steps(start, level, [step] + rest, reef, now)
+    == level_after_steps(start.after(step), next, rest, reef, now + 1)
 
   levels_join(start, level, [step], rest, reef, now)
 }
@@ -238,8 +239,8 @@ proof fn spotted_for_good(ticks: Int, more: Int, me: Octopus, steps: [Step], ree
   require 0 <= ticks <= more
   decreases more - ticks
 
-  claim if level_in(ticks, me, steps, reef, now) >= 100 {
-    level_in(more, me, steps, reef, now) >= 100
+  claim if level_after_ticks(ticks, me, steps, reef, now) >= 100 {
+    level_after_ticks(more, me, steps, reef, now) >= 100
   }
 
   if ticks < more { spotted_for_good(ticks, more - 1, me, steps, reef, now) }
@@ -255,12 +256,12 @@ proof fn cycles_stay_calm(
   now: Size,
 ) {
   require steps.size <= from <= ticks
-  require level_in(from + groupers.cycle, me, steps, reef, now)
-    <= level_in(from, me, steps, reef, now)
+  require level_after_ticks(from + groupers.cycle, me, steps, reef, now)
+    <= level_after_ticks(from, me, steps, reef, now)
   decreases ticks - from
 
-  claim level_in(ticks + groupers.cycle, me, steps, reef, now)
-    <= level_in(ticks, me, steps, reef, now)
+  claim level_after_ticks(ticks + groupers.cycle, me, steps, reef, now)
+    <= level_after_ticks(ticks, me, steps, reef, now)
 
   if ticks > from {
     cycles_stay_calm(from, ticks - 1, me, steps, reef, now)
@@ -284,12 +285,12 @@ proof fn a_calm_cycle_is_enough(
   now: Size,
 ) {
   require steps.size <= from
-  require level_in(from + groupers.cycle, me, steps, reef, now)
-    <= level_in(from, me, steps, reef, now)
+  require level_after_ticks(from + groupers.cycle, me, steps, reef, now)
+    <= level_after_ticks(from, me, steps, reef, now)
     < 100
   decreases ticks
 
-  claim level_in(ticks, me, steps, reef, now) < 100
+  claim level_after_ticks(ticks, me, steps, reef, now) < 100
 
   if ticks <= from + groupers.cycle {
     spotted_for_good(ticks, from + groupers.cycle, me, steps, reef, now)
@@ -301,7 +302,7 @@ proof fn a_calm_cycle_is_enough(
 
 // `life` is an octopus just before each tick, and `ticked` is just after. Between ticks its crabs
 // may change and its plan may grow, which is all that any command but `stop` can do to it.
-pub spec fn is_left_to_it(life: [Octopus], ticked: [Octopus], reef: Reef, now: Int) -> Bool {
+pub spec fn plan_only_grows(life: [Octopus], ticked: [Octopus], reef: Reef, now: Int) -> Bool {
   life.size == ticked.size
     and 0 <= now <= Size.largest() - life.size
     and (every at in 0..life.size { ticked[at].follows(life[at], reef, now + at + 1) })
@@ -315,7 +316,7 @@ pub spec fn takes_over_from(me: Octopus, other: Octopus, later: [Step]) -> Bool 
 
 // **Forecasts come true.** Once the `later` steps are planned, each outlook has that tick's
 // watcher, and either the alarm after it or that the octopus is spotted.
-pub proof fn forecasts_come_true(
+pub proof fn outlooks_come_true(
   me: Octopus,
   later: [Step],
   life: [Octopus],
@@ -325,7 +326,7 @@ pub proof fn forecasts_come_true(
   now: Size,
 ) {
   require at < life.size,
-    is_left_to_it(life, ticked, reef, now),
+    plan_only_grows(life, ticked, reef, now),
     takes_over_from(life[0], me, later)
 
   claim if of(me, later, reef, now).outlooks.get(at) is some(it) {
@@ -342,6 +343,7 @@ pub spec fn level_reached(was: Octopus, it: Octopus, reef: Reef, now: Size) -> I
   if was.next_sighting(reef, now)?.is_spotted == true { 100 } else { it.alarm }
 }
 
+// Real ticks follow the levels. Past the last step, that needs a plan that hasn't grown.
 pub proof fn keeps_to_course(
   me: Octopus,
   later: [Step],
@@ -352,16 +354,18 @@ pub proof fn keeps_to_course(
   now: Size,
 ) {
   spec steps = me.plan + later
+  spec has_same_plan = plan_stays_the_same(me, steps, life, ticked, reef, now)
 
   require at < life.size,
-    is_left_to_it(life, ticked, reef, now),
+    plan_only_grows(life, ticked, reef, now),
     takes_over_from(life[0], me, later)
-  require at < steps.size, is_safe(me, steps[..at], reef, now)
+  require at < steps.size or has_same_plan, level_after_ticks(at, me, steps, reef, now) < 100
 
-  claim steps[at..].is_prefix_of(life[at].plan)
-  claim life[at].next_pose() == me.pose.after_all(steps[..at + 1])
+  spec left = steps[min(at, steps.size)..]
+  claim left.is_prefix_of(life[at].plan) and (life[at].plan == left or not has_same_plan)
+  claim life[at].next_pose() == me.pose.after_all(steps[..min(at + 1, steps.size)])
   claim level_reached(life[at], ticked[at], reef, now + at + 1)
-    == level_after(me.pose, me.alarm, steps[..at + 1], reef, now)
+    == level_after_ticks(at + 1, me, steps, reef, now)
 
   if at > 0 { keeps_to_course(me, later, life, ticked, at - 1, reef, now) }
 
@@ -370,7 +374,7 @@ pub proof fn keeps_to_course(
 
 // **No spotting is left untold.** For as long as its plan isn't changed, an octopus is first
 // spotted in just the tick that was foretold, and never if none was.
-pub proof fn spottings_come_true(
+pub proof fn first_spotting_comes_true(
   me: Octopus,
   later: [Step],
   life: [Octopus],
@@ -379,7 +383,7 @@ pub proof fn spottings_come_true(
   reef: Reef,
   now: Size,
 ) {
-  require at < life.size, keeps_its_plan(me, me.plan + later, life, ticked, reef, now)
+  require at < life.size, plan_stays_the_same(me, me.plan + later, life, ticked, reef, now)
 
   spec seen = life[at].next_sighting(reef, now + at + 1)
   claim if first_spotting(me, later, reef, now) returns foretold {
@@ -401,13 +405,13 @@ pub proof fn spottings_come_true(
   }
 
   spotted_for_good(at, at + 1, me, steps, reef, now)
-  if level_in(at, me, steps, reef, now) < 100 {
-    keeps_still_after(me, steps, life, ticked, at, reef, now)
+  if level_after_ticks(at, me, steps, reef, now) < 100 {
+    keeps_to_course(me, later, life, ticked, at, reef, now)
   }
 }
 
 // It starts as `me` is, with these steps for its plan, and no command then changes that.
-pub spec fn keeps_its_plan(
+pub spec fn plan_stays_the_same(
   me: Octopus,
   steps: [Step],
   life: [Octopus],
@@ -415,36 +419,12 @@ pub spec fn keeps_its_plan(
   reef: Reef,
   now: Int,
 ) -> Bool {
-  is_left_to_it(life, ticked, reef, now)
+  plan_only_grows(life, ticked, reef, now)
     and life.first() is some(it)
     and it.pose == me.pose
     and it.alarm == me.alarm
     and it.plan == steps
     and every at in 1..life.size { life[at].plan == ticked[at - 1].plan }
-}
-
-proof fn keeps_still_after(
-  me: Octopus,
-  steps: [Step],
-  life: [Octopus],
-  ticked: [Octopus],
-  at: Size,
-  reef: Reef,
-  now: Size,
-) {
-  require at < life.size, keeps_its_plan(me, steps, life, ticked, reef, now)
-  require level_in(at, me, steps, reef, now) < 100
-
-  claim life[at].plan == steps[min(at, steps.size)..]
-  claim life[at].next_pose() == me.pose.after_all(steps[..min(at + 1, steps.size)])
-  claim level_reached(life[at], ticked[at], reef, now + at + 1)
-    == level_in(at + 1, me, steps, reef, now)
-
-  if at > 0 {
-    keeps_still_after(me, steps, life, ticked, at - 1, reef, now)
-  }
-
-  one_tick(life[at], ticked[at], reef, now + at + 1)
 }
 
 proof fn one_tick(was: Octopus, it: Octopus, reef: Reef, now: Size) {

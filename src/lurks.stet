@@ -209,7 +209,7 @@ pub proof fn lurkers_are_not_spotted(
   reef: Reef,
   now: Size,
 ) {
-  require cues.has(:lurk), at < life.size, forecast.is_left_to_it(life, ticked, reef, now)
+  require cues.has(:lurk), at < life.size, forecast.plan_only_grows(life, ticked, reef, now)
 
   claim if schedule(me, cues, reef, now) returns added
       and forecast.takes_over_from(life[0], me, added.steps)
@@ -245,7 +245,7 @@ proof fn legs_tell_safety(
   now: Int,
 ) {
   spec start = me.pose.after_all(me.plan)
-  spec alarm = forecast.level_after(me.pose, me.alarm, me.plan, reef, now)
+  spec alarm = forecast.level_after_steps(me.pose, me.alarm, me.plan, reef, now)
 
   require are_legs_for(legs, cues, start, reef, now + me.plan.size)
 
@@ -279,7 +279,8 @@ proof fn legs_tell_the_rest(
   spec tick = now + step_count(cues[..at]) + waited
   claim timing.gets_through(legs[at..], lengths, waited, alarm)
     == (lengths.size == lurk_count(cues[at..])
-      and forecast.level_after(pose, alarm, spelled_out(cues[at..], lengths), reef, tick) < 100)
+      and forecast.level_after_steps(pose, alarm, spelled_out(cues[at..], lengths), reef, tick)
+        < 100)
 
   if at < cues.size {
     prove legs[at].is_lurk == (cues[at] is :lurk)
