@@ -14,6 +14,7 @@ import ./rehearsal
 import ./skin { Skin }
 import ./views
 import ./wardrobe
+import ./warnings
 
 // What a connection remembers between lines.
 pub data Session {
@@ -82,8 +83,13 @@ pub fn run(edit game: Game, edit session: Session, line: Str) -> Text {
 
   // **No silent danger.** A line that plans or stops is answered with any spotting that will
   // follow.
-  claim if succeeds and Game.plan called { result.ends_with(views.warning(game, me)) }
-  claim if succeeds and Game.stop called { result.ends_with(views.stop_warning(game, me)) }
+  claim if succeeds and Game.plan called {
+    result.ends_with(warnings.after_orders(game.octopus(me), game.reef, game.now))
+  }
+
+  claim if succeeds and Game.stop called {
+    result.ends_with(warnings.after_stop(game.octopus(me), game.reef, game.now))
+  }
 
   name = session.name
   ink = session.ink
@@ -138,7 +144,7 @@ pub fn run(edit game: Game, edit session: Session, line: Str) -> Text {
     ["plan"] => views.plan(game, name)
     ["stop"] => {
       game.stop(name)
-      "You keep still.\n" + views.stop_warning(game, name)
+      "You keep still.\n" + warnings.after_stop(game.octopus(name), game.reef, game.now)
     }
     ["try", _, ..] => rehearse(game, edit session, words[1..].join(" "))
     ["do"] => confirm(edit game, session)
@@ -165,7 +171,7 @@ fn order(edit game: Game, name: Name, cues: [Cue]) -> Text {
   added = game.plan(name, cues)
   "Planned {added.steps.size.with_noun("step", "steps")}.\n"
     + added.lengths_text()
-    + views.warning(game, name)
+    + warnings.after_orders(game.octopus(name), game.reef, game.now)
 }
 
 fn rehearse(game: Game, edit session: Session, line: Str) -> Text {
@@ -188,7 +194,7 @@ fn rehearse(game: Game, edit session: Session, line: Str) -> Text {
   session.rehearsed = Rehearsed { orders: line, start: me.planned_pose(), cues }
   rehearsal.rows(me, added.steps, game.reef, game.now)
     + added.lengths_text()
-    + rehearsal.verdict(me, added.steps, game.reef, game.now)
+    + warnings.verdict(me, added.steps, game.reef, game.now)
     + "Type do to plan these orders.\n"
 }
 

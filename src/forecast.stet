@@ -23,6 +23,16 @@ pub data Forecast {
   spotting: Spotting? = none,
 }
 
+// What comes of some steps, and of keeping still after them for however long.
+pub type Fate = spotted_on_the_way(Spotting) | gets_through(alarm: Alarm, if_still: Spotting?)
+
+pub fn Fate.first_spotting(self) -> Spotting? {
+  match self {
+    :spotted_on_the_way(it) => it
+    :gets_through(_, if_still) => if_still
+  }
+}
+
 // Follows an octopus through its plan, and then through some `later` steps.
 pub fn of(me: Octopus, later: [Step], reef: Reef, now: Size) -> Forecast {
   spec steps = me.plan + later
@@ -68,17 +78,22 @@ pub fn of(me: Octopus, later: [Step], reef: Reef, now: Size) -> Forecast {
   Forecast { outlooks, final_alarm: alarm }
 }
 
-// Looks past those steps too, as the octopus keeps still. It's none only if that's safe for ever.
-pub fn first_spotting(me: Octopus, later: [Step], reef: Reef, now: Size) -> Spotting? {
+// Looks past those steps too, as the octopus keeps still, until it's spotted or is safe for ever.
+pub fn fate(me: Octopus, later: [Step], reef: Reef, now: Size) -> Fate {
   spec steps = me.plan + later
-  claim (result is none) == is_safe_for_ever(me, steps, reef, now)
-  claim if result is some(it) { it.is_first(me, steps, reef, now) }
+  claim (result is :gets_through(_, _)) == is_safe(me, steps, reef, now)
+  claim if result is :gets_through(alarm, _) {
+    alarm == level_after_steps(me.pose, me.alarm, steps, reef, now)
+  }
+
+  claim (result.first_spotting() is none) == is_safe_for_ever(me, steps, reef, now)
+  claim if result.first_spotting() is some(it) { it.is_first(me, steps, reef, now) }
   claim terminates
 
   ahead = of(me, later, reef, now)
   if ahead.spotting is some(it) {
     prove level_after_ticks(it.ticks, me, steps, reef, now) == 100
-    return it
+    return :spotted_on_the_way(it)
   }
 
   pose = me.pose.after_steps(me.plan + later)
@@ -99,7 +114,8 @@ pub fn first_spotting(me: Octopus, later: [Step], reef: Reef, now: Size) -> Spot
       level = alarm_after(alarm, rise(glare, :wait, watcher))
       prove level == level_after_ticks(ticks, me, steps, reef, now)
       if watcher is some(it) and level == octopus.alarm_limit {
-        return Spotting { grouper: it.grouper, place: pose.place, ticks }
+        spotting = Spotting { grouper: it.grouper, place: pose.place, ticks }
+        return :gets_through(ahead.final_alarm, spotting)
       }
 
       alarm = level
@@ -111,7 +127,7 @@ pub fn first_spotting(me: Octopus, later: [Step], reef: Reef, now: Size) -> Spot
         a_calm_cycle_is_enough(from, any_ticks, me, steps, reef, now)
       }
 
-      return none
+      return :gets_through(ahead.final_alarm, none)
     }
   }
 }
@@ -129,15 +145,6 @@ pub fn alarm_after(alarm: Alarm, added: Int) -> Level {
   } else {
     max(alarm - octopus.calm_per_tick, 0)
   }
-}
-
-pub fn Spotting.words(self) -> Text {
-  "{@grouper.title} spots you on {places.title(@place)} in {@ticks.with_noun("tick", "ticks")}"
-}
-
-// For a spotting that comes after the last step.
-pub fn Spotting.words_if_still(self) -> Text {
-  "If you then keep still, {@grouper.title} spots you {@ticks.with_noun("tick", "ticks")} from now"
 }
 
 // ## Terms for claims

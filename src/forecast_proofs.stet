@@ -82,8 +82,8 @@ pub proof fn first_spotting_comes_true(
   require at < life.size, plan_stays_the_same(me, me.plan + later, life, ticked, reef, now)
 
   spec seen = life[at].next_sighting(reef, now + at + 1)
-  claim if first_spotting(me, later, reef, now) returns foretold {
-    match foretold {
+  claim if fate(me, later, reef, now) returns foretold {
+    match foretold.first_spotting() {
       some(it) if at + 1 > it.ticks => true
       some(it) if at + 1 == it.ticks => seen is some(last)
         and last.is_spotted
@@ -94,8 +94,8 @@ pub proof fn first_spotting_comes_true(
   }
 
   steps = me.plan + later
-  if first_spotting(me, later, reef, now) returns foretold {
-    if foretold is some(it) and at + 1 < it.ticks {
+  if fate(me, later, reef, now) returns foretold {
+    if foretold.first_spotting() is some(it) and at + 1 < it.ticks {
       spotted_for_good(at + 1, it.ticks - 1, me, steps, reef, now)
     }
   }

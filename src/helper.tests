@@ -1,8 +1,9 @@
+import ./game { Game }
 import ./helpers { Play, stripy }
 import ./notation
 import ./places { Place }
 import ./reef { Reef }
-import ./views
+import ./warnings
 
 test "a rock of a few plain blocks is matched perfectly" {
   picture = notation.parse_skin("1 all sand, 2 b2:d4 moss, 3 f5:h6 plum").picture()
@@ -44,6 +45,10 @@ test "a sketch starts over where a blend is stuck, but keeps handiwork that it c
 
 // ## What players read
 
+fn warning_for_ann(game: Game) -> Text {
+  warnings.after_orders(game.octopus("ann"), game.reef, game.now)
+}
+
 test "a hint, typed back in, takes the match to just where it said" (worn: Skin, place: Place) {
   var play = Play(["ann"])
   play.game.keep_disguise("ann", "it", worn)
@@ -54,13 +59,12 @@ test "a hint, typed back in, takes the match to just where it said" (worn: Skin,
   hint = play.send("ann", "hint").trim_prefix("After your plan: ").trim_suffix(".\n")
   (line, promise) = hint.cut_text(" would take you from ")
   if promise is none {
-    warning = views.warning(play.game, "ann")
-    expect play.send("ann", "blend") == "Planned 0 steps.\n{warning}"
+    expect play.send("ann", "blend") == "Planned 0 steps.\n{warning_for_ann(play.game)}"
     return
   }
 
   reply = play.send("ann", line)
-  expect reply == "Planned 1 step.\n{views.warning(play.game, "ann")}"
+  expect reply == "Planned 1 step.\n{warning_for_ann(play.game)}"
   after = play.game.octopus("ann").planned_pose().glare(play.game.reef)
   expect after < before and promise == "{before.with_noun("edge", "edges")} to {after}"
 }

@@ -7,6 +7,7 @@ import ./places
 import ./reef { Reef }
 import ./refusal { Refusal }
 import ./timing { Leg }
+import ./warnings
 
 // The steps that a line adds to the plan, and how many of them each of its lurks became.
 pub data Schedule { steps: List<Step>, lengths: List<Size> = [] }
@@ -46,7 +47,7 @@ pub fn schedule(me: Octopus, cues: [Cue], reef: Reef, now: Size) -> Schedule {
       forecast.safe_all_along(me, me.plan + spelled_out(cues, other), me.plan.size, reef, now)
     }
 
-    fail refusal.because("Your earlier plan gets you spotted: {it.words()}.")
+    fail refusal.because("Your earlier plan gets you spotted: {warnings.who_where_and_when(it)}.")
   }
 
   alarm = earlier.final_alarm

@@ -17,15 +17,6 @@ pub fn rows(me: Octopus, steps: [Step], reef: Reef, now: Size) -> Text {
   table_text(rows_for(me.planned_pose(), steps, reef), outlooks[min(me.plan.size, outlooks.size)..])
 }
 
-pub fn verdict(me: Octopus, steps: [Step], reef: Reef, now: Size) -> Text {
-  ahead = forecast.of(me, steps, reef, now)
-  if ahead.spotting is some(it) { return "{it.words()}.\n" }
-
-  through = "You get through, with an alarm of {ahead.final_alarm}."
-  spotting = forecast.first_spotting(me, steps, reef, now) else return "{through}\n"
-  "{through} {spotting.words_if_still()}.\n"
-}
-
 fn rows_for(start: Pose, steps: [Step], reef: Reef) -> List<Row> {
   claim result.size == steps.size
   claim every at, row in result {

@@ -1,7 +1,6 @@
 // The replies that only look at the game.
 import ./comparison
 import ./drawing { Ink }
-import ./forecast
 import ./game { Game }
 import ./groupers { Grouper }
 import ./helper
@@ -96,29 +95,6 @@ pub fn plan(game: Game, name: Name) -> Text {
   "{steps.map(orders.step_text).join("; ")}\n"
 }
 
-// It's empty unless the player will be spotted, during their plan or by keeping still after it.
-pub fn warning(game: Game, name: Name) -> Text {
-  spec plan = game.octopus(name).plan
-  claim result.is_empty()
-    == forecast.is_safe_for_ever(game.octopus(name), plan, game.reef, game.now)
-  claim result.starts_with("Warning: ")
-    != forecast.is_safe(game.octopus(name), plan, game.reef, game.now)
-
-  me = game.octopus(name)
-  spotting = forecast.first_spotting(me, [], game.reef, game.now) else return ""
-  if spotting.ticks > me.plan.size { return "{spotting.words_if_still()}.\n" }
-  "Warning: {spotting.words()}.\n"
-}
-
-// The same for a player who has just been told that they keep still.
-pub fn stop_warning(game: Game, name: Name) -> Text {
-  claim result.is_empty()
-    == forecast.is_safe_for_ever(game.octopus(name), game.octopus(name).plan, game.reef, game.now)
-
-  spotting = forecast.first_spotting(game.octopus(name), [], game.reef, game.now) else return ""
-  "Warning: {spotting.words()}.\n"
-}
-
 // Shows the player as they were when they last caught a grouper's eye.
 pub fn why(game: Game, name: Name, ink: Ink) -> Text {
   // **Explanations.** It's about the skin and the rock of that sighting, and not today's, and it
@@ -127,7 +103,7 @@ pub fn why(game: Game, name: Name, ink: Ink) -> Text {
     rock = game.reef.rock(seen.pose.place)
     edges = sight.flawed_edges(seen.pose.skin.picture(), rock).size
     seen.adds_up(edges)
-      and result.starts_with(verdict(seen, edges))
+      and result.starts_with(sighting_summary(seen, edges))
       and result.ends_with(
         comparison.draw(seen.pose.skin, rock, ink) + comparison.list_edges(seen.pose.skin, rock)
       )
@@ -135,12 +111,12 @@ pub fn why(game: Game, name: Name, ink: Ink) -> Text {
 
   sighting = game.players.at(name).last_sighting else return "No grouper has noticed you yet.\n"
   pose = sighting.pose
-  verdict(sighting, pose.glare(game.reef))
+  sighting_summary(sighting, pose.glare(game.reef))
     + look(game, pose.skin, pose.place, ink)
     + comparison.list_edges(pose.skin, game.reef.rock(pose.place))
 }
 
-fn verdict(sighting: Sighting, glare: Size) -> Text {
+fn sighting_summary(sighting: Sighting, glare: Size) -> Text {
   movement = if sighting.has_moved { " + {groupers.movement_glare} for swimming" } else { "" }
   overlooked = groupers.tolerance(sighting.watcher.distance)
   verb = if sighting.is_spotted { "spotted" } else { "noticed" }

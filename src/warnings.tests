@@ -1,13 +1,10 @@
 import random { Rng }
-import ./forecast { Spotting }
 import ./game { Game }
 import ./helpers { Play, ready_to_hunt }
 import ./names { Name }
 import ./notation
-import ./octopus { Octopus, Pose, Step }
+import ./octopus { Pose }
 import ./places { Place }
-import ./reef { Reef }
-import ./rehearsal
 
 const test_reef = Reef(1)
 
@@ -53,7 +50,7 @@ test "nothing is foretold to a player who will be noticed, but never spotted" {
   _ = play.send("ann", "forget s")
   _ = play.send("ann", "sketch s 22")
   expect play.send("ann", "wear s; lurk; go 22") == "Planned 8 steps.\nYou lurk for 0 ticks.\n"
-  expect fate_of(play.game, "ann") is none
+  expect real_spotting(play.game, "ann") is none
   play.pass(100)
   expect play.game.take_news("ann").count("eyes you") > 5
   expect play.send("ann", "look").starts_with("Against rock 22: 17 edges.")
@@ -125,16 +122,15 @@ test "a verdict foretells the same far-off spotting, whenever the player arrives
   steps = changes.map(it => Step.paint(notation.parse_change(it.words().list()))) + [Step.swim(27)]
 
   // Olga spots this at tick 66, whether it arrives at tick 6 or at tick 5.
-  expect rehearsal.verdict(Octopus(), steps, test_reef, 2)
-    .ends_with("Olga spots you 64 ticks from now.\n")
-  expect rehearsal.verdict(Octopus(), steps, test_reef, 1)
+  expect verdict(Octopus(), steps, test_reef, 2).ends_with("Olga spots you 64 ticks from now.\n")
+  expect verdict(Octopus(), steps, test_reef, 1)
     == "You get through, with an alarm of 23. If you then keep still, Olga spots you 65 ticks from now.\n"
 }
 
 // ## Against real ticks
 
 // Gives a copy of the octopus real ticks, through its plan and three of the groupers' full cycles.
-fn fate_of(game: Game, name: Name) -> Spotting? {
+fn real_spotting(game: Game, name: Name) -> Spotting? {
   var me = copy game.octopus(name)
   for ticks in 1..=60 + 3 * 480 {
     if me.tick(game.reef, game.now + ticks).sighting is some(seen) and seen.is_spotted {
@@ -145,19 +141,23 @@ fn fate_of(game: Game, name: Name) -> Spotting? {
   none
 }
 
-fn if_still(fate: Spotting) -> Text {
-  "If you then keep still, {fate.grouper.title} spots you {fate.ticks.with_noun("tick", "ticks")} from now."
+fn plain_spotting(spotting: Spotting) -> Text {
+  "{spotting.grouper.title} spots you on rock {spotting.place} in {spotting.ticks.with_noun("tick", "ticks")}"
+}
+
+fn plain_if_still(spotting: Spotting) -> Text {
+  "If you then keep still, {spotting.grouper.title} spots you {spotting.ticks.with_noun("tick", "ticks")} from now."
 }
 
 // The reply to orders or a `stop` ends with the spotting that's really coming, and tells of no
 // other.
 pub fn check_warning(reply: Str, game: Game, name: Name) {
-  fate = fate_of(game, name)
-  expect reply.count("spots you") == if fate is none { 0 } else { 1 }
-  if fate is some(it) {
+  spotting = real_spotting(game, name)
+  expect reply.count("spots you") == if spotting is none { 0 } else { 1 }
+  if spotting is some(it) {
     is_warned = reply.starts_with("You keep still") or it.ticks <= game.octopus(name).plan.size
     expect reply.ends_with(
-      if is_warned { "\nWarning: {it.words()}.\n" } else { "\n{if_still(it)}\n" }
+      if is_warned { "\nWarning: {plain_spotting(it)}.\n" } else { "\n{plain_if_still(it)}\n" }
     )
   }
 }
@@ -189,15 +189,17 @@ test "what's foretold of keeping still is what really happens, however far off" 
     check_warning(play.send("ann", "do"), play.game, "ann")
 
     verdict = shown.lines()[shown.lines().size - 2]
-    match fate_of(play.game, "ann") {
+    match real_spotting(play.game, "ann") {
       none => {
         expect verdict.starts_with("You get through") and not verdict.contains("spots you")
         safe += 1
       }
-      some(fate) if fate.ticks <= play.plan_size("ann") => expect verdict == "{fate.words()}."
-      some(fate) => {
-        expect verdict.starts_with("You get through") and verdict.ends_with(". {if_still(fate)}")
-        if fate.ticks > play.plan_size("ann") + 60 { late += 1 }
+      some(spotting) if spotting.ticks <= play.plan_size("ann") =>
+        expect verdict == "{plain_spotting(spotting)}."
+      some(spotting) => {
+        expect verdict.starts_with("You get through")
+          and verdict.ends_with(". {plain_if_still(spotting)}")
+        if spotting.ticks > play.plan_size("ann") + 60 { late += 1 }
       }
     }
 
