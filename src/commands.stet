@@ -6,11 +6,10 @@ import ./helper
 import ./names { Name }
 import ./news
 import ./notation
-import ./octopus { Pose }
 import ./orders { Cue }
 import ./places { Place }
 import ./refusal { Refusal }
-import ./rehearsal
+import ./rehearsal { Rehearsed }
 import ./skin { Skin }
 import ./views
 import ./wardrobe
@@ -22,14 +21,6 @@ pub data Session {
   ink: Ink = :plain,
   rehearsed: Rehearsed? = none,
   has_quit: Bool = false,
-}
-
-// The orders that `try` was last given, and the steps and lurks that they meant from `start`.
-pub data Rehearsed { orders: Text, start: Pose, cues: List<Cue> }
-
-// After a refused `try`, `do` mustn't plan an older rehearsal.
-pub fn Session.note_refusal(edit self, line: Str) {
-  if line.cut(';').0.words().first() == "try" { @rehearsed = none }
 }
 
 pub fn run(edit game: Game, edit session: Session, line: Str) -> Text {
@@ -61,11 +52,22 @@ pub fn run(edit game: Game, edit session: Session, line: Str) -> Text {
 
   claim if line == "why" { succeeds and result == views.why(game, me, session.ink) }
 
-  // **No surprises.** A rehearsal is only remembered as it's shown. `do` plans just those steps,
-  // with the lurks' lengths chosen afresh, and only where they'll start from the same rock and
-  // skin.
-  claim session.rehearsed == (old session).rehearsed
-    or (succeeds and session.rehearsed is some(it) and it.is_shown_by(result, game, me))
+  // **No surprises.** Only `try` changes the rehearsal. It's remembered as it's shown, and a
+  // refused `try` leaves none. No other refusal changes the session.
+  claim if not rehearsal.is_try(line) {
+    session.rehearsed == (old session).rehearsed
+  } else if succeeds {
+    session.rehearsed is some(it) and it.is_shown_by(result, game, me)
+  } else {
+    session.rehearsed is none
+  }
+
+  claim if fails {
+    session == Session { ..old session, rehearsed: session.rehearsed }
+  }
+
+  // `do` plans just those steps, with the lurks' lengths chosen afresh, and only where they'll
+  // start from the same rock and skin.
   claim if line == "do" and succeeds {
     (old session).rehearsed is some(shown)
       and (old game).octopus(me).planned_pose() == shown.start
@@ -92,6 +94,10 @@ pub fn run(edit game: Game, edit session: Session, line: Str) -> Text {
   }
 
   name = session.name
+  if rehearsal.is_try(line) {
+    return rehearsal.rehearse(game, name, line, edit session.rehearsed)
+  }
+
   ink = session.ink
   pose = game.octopus(name).pose
   words = line.words().list()
@@ -146,8 +152,7 @@ pub fn run(edit game: Game, edit session: Session, line: Str) -> Text {
       game.stop(name)
       "You keep still.\n" + warnings.after_stop(game.octopus(name), game.reef, game.now)
     }
-    ["try", _, ..] => rehearse(game, edit session, words[1..].join(" "))
-    ["do"] => confirm(edit game, session)
+    ["do"] => order(edit game, name, rehearsal.confirm(game, name, session.rehearsed))
     else => order(edit game, name, game.cues_for(name, line))
   }
 }
@@ -172,51 +177,6 @@ fn order(edit game: Game, name: Name, cues: [Cue]) -> Text {
   "Planned {added.steps.size.with_noun("step", "steps")}.\n"
     + added.lengths_text()
     + warnings.after_orders(game.octopus(name), game.reef, game.now)
-}
-
-fn rehearse(game: Game, edit session: Session, line: Str) -> Text {
-  claim if succeeds {
-    session.rehearsed is some(it)
-      and it.is_shown_by(result, game, session.name)
-      and it.orders == line
-      and it.start == game.octopus(session.name).planned_pose()
-      and it.cues == game.cues_for(session.name, line)
-  }
-
-  me = game.octopus(session.name)
-  cues = game.cues_for(session.name, line)
-  fixed = orders.fixed_steps(cues)
-  me.check_room(fixed)
-  added = game.schedule(session.name, cues) catch unsafe {
-    fail Refusal { ..unsafe, preface: rehearsal.rows(me, fixed, game.reef, game.now) }
-  }
-
-  session.rehearsed = Rehearsed { orders: line, start: me.planned_pose(), cues }
-  rehearsal.rows(me, added.steps, game.reef, game.now)
-    + added.lengths_text()
-    + warnings.verdict(me, added.steps, game.reef, game.now)
-    + "Type do to plan these orders.\n"
-}
-
-spec fn Rehearsed.is_shown_by(self, reply: Str, game: Game, name: Name) -> Bool {
-  @start == game.octopus(name).planned_pose()
-    and game.schedule(name, @cues) returns added
-    and reply.starts_with(rehearsal.rows(game.octopus(name), added.steps, game.reef, game.now))
-}
-
-fn Rehearsed.has_steps_of(self, cues: [Cue]) -> Bool {
-  orders.fixed_steps(@cues) == orders.fixed_steps(cues)
-}
-
-// The same orders mean other steps from another rock, or after a change to a disguise.
-fn confirm(edit game: Game, session: Session) -> Text {
-  shown = session.rehearsed else fail refusal.because("Try some orders first.")
-  if game.octopus(session.name).planned_pose() != shown.start
-      or not shown.has_steps_of(game.cues_for(session.name, shown.orders)) {
-    fail refusal.because("Things have changed since that rehearsal. Again: try {shown.orders}")
-  }
-
-  order(edit game, session.name, shown.cues)
 }
 
 fn show(game: Game, session: Session, label: Str, place: Place) -> Text {

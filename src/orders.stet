@@ -5,7 +5,7 @@ import ./notation
 import ./octopus { Pose, Step }
 import ./places { Direction }
 import ./reef { Reef }
-import ./refusal
+import ./refusal { Refusal }
 import ./skin { Change, Skin, Slot }
 import ./wardrobe { Wardrobe }
 
@@ -66,11 +66,15 @@ pub fn expand(line: Str, start: Pose, reef: Reef, disguises: Wardrobe) -> List<C
       ["wait"] => route.add(:wait)
       ["wait", count] => route.wait(count)
       ["lurk"] => route.lurk()
-      else => fail refusal.because("That isn't a command, or it has the wrong words. Try help.")
+      else => fail not_a_command()
     }
   }
 
   route.cues
+}
+
+pub fn not_a_command() -> Refusal {
+  refusal.because("That isn't a command, or it has the wrong words. Try help.")
 }
 
 fn Route.go(edit self, word: Str) {

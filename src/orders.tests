@@ -1,6 +1,5 @@
 import ./helpers { Play }
 import ./places { Place }
-import ./refusal { Refusal }
 
 const test_reef = Reef(1)
 

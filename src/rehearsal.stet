@@ -1,114 +1,86 @@
-// Shows how convincing a sequence of steps would be at each tick, without taking them.
+// `try` and `do`. Each `try` replaces the session's rehearsal: with its own if it succeeds, and
+// with none if it's refused. `do` plans that rehearsal for as long as it still holds.
+part rehearsal_rows
+
 import ./drawing
 import ./forecast { Outlook }
+import ./game { Game }
 import ./groupers
+import ./names { Name }
 import ./octopus { Octopus, Pose, Step }
-import ./orders
+import ./orders { Cue }
 import ./places { Place }
 import ./reef { Reef }
+import ./refusal { Refusal }
+import ./warnings
 
-// One tick of a rehearsal. `alarms` is how much the alarm would rise under a grouper that's 0, 1 or
-// 2 rocks away.
-data Row { step: Step, place: Place, glare: Size, alarms: [Int; 3] }
+// The orders that `try` was last given, and the steps and lurks that they meant from `start`.
+pub data Rehearsed { orders: Text, start: Pose, cues: List<Cue> }
 
-// Shows the steps as they'd go if they were added to the plan now.
-pub fn rows(me: Octopus, steps: [Step], reef: Reef, now: Size) -> Text {
-  outlooks = forecast.of(me, steps, reef, now).outlooks
-  table_text(rows_for(me.planned_pose(), steps, reef), outlooks[min(me.plan.size, outlooks.size)..])
-}
+// ## Trying
 
-fn rows_for(start: Pose, steps: [Step], reef: Reef) -> List<Row> {
-  claim result.size == steps.size
-  claim every at, row in result {
-    row == row_for(start.after_all(steps[..at + 1]), steps[at], reef)
+// A bare `try` and a `try; go e` count too, though they're refused.
+pub fn is_try(line: Str) -> Bool { line.cut(';').0.words().first() == "try" }
+
+// For a line that's too long. Only its start has arrived, which may be too little to tell.
+pub fn may_be_try(start: Str) -> Bool { is_try(start) or "try".starts_with(start) }
+
+// Answers a line that `is_try`.
+pub fn rehearse(game: Game, name: Name, line: Str, edit rehearsed: Rehearsed?) -> Text {
+  claim if fails { rehearsed is none }
+  claim if succeeds {
+    rehearsed is some(it)
+      and it.is_shown_by(result, game, name)
+      and it.orders == orders_to_try(line)
+      and it.start == game.octopus(name).planned_pose()
+      and it.cues == game.cues_for(name, it.orders)
   }
 
-  var shown = List<Row>(), pose = start
-  for done, step in steps {
-    invariant pose == start.after_all(steps[..done]) and shown.size == done
+  rehearsed = none
+  me = game.octopus(name)
+  tried = orders_to_try(line)
+  cues = game.cues_for(name, tried)
+  fixed = orders.fixed_steps(cues)
 
-    pose = pose.after(step)
-    shown.push(row_for(pose, step, reef))
+  // `schedule` checks the room too, but only a line that's refused as unsafe is shown its rows.
+  me.check_room(fixed)
+  added = game.schedule(name, cues) catch unsafe {
+    fail Refusal { ..unsafe, preface: rows(me, fixed, game.reef, game.now) }
   }
 
-  shown
+  rehearsed = Rehearsed { orders: tried, start: me.planned_pose(), cues }
+  rows(me, added.steps, game.reef, game.now)
+    + added.lengths_text()
+    + warnings.verdict(me, added.steps, game.reef, game.now)
+    + "Type do to plan these orders.\n"
 }
 
-// `pose` is the one that the step leads to.
-fn row_for(pose: Pose, step: Step, reef: Reef) -> Row {
-  var row = Row { step, place: pose.place, glare: pose.glare(reef), alarms: [0; 3] }
-  if pose.place == places.den { return row }
-  for distance in 0..3 {
-    row.alarms[distance] = groupers.suspicion(row.glare, step is :swim(_), distance)
+fn orders_to_try(line: Str) -> Text {
+  words = line.words().list()
+  if words is not ["try", _, ..] { fail orders.not_a_command() }
+  words[1..].join(" ")
+}
+
+pub spec fn Rehearsed.is_shown_by(self, reply: Str, game: Game, name: Name) -> Bool {
+  @start == game.octopus(name).planned_pose()
+    and game.schedule(name, @cues) returns added
+    and reply.starts_with(rows(game.octopus(name), added.steps, game.reef, game.now))
+}
+
+// ## Doing
+
+// Returns the cues for `do` to plan. It's refused if the same orders would now mean other steps, as
+// they may from another rock, or after a change to a disguise.
+pub fn confirm(game: Game, name: Name, rehearsed: Rehearsed?) -> List<Cue> {
+  shown = rehearsed else fail refusal.because("Try some orders first.")
+  if game.octopus(name).planned_pose() != shown.start
+      or not shown.has_steps_of(game.cues_for(name, shown.orders)) {
+    fail refusal.because("Things have changed since that rehearsal. Again: try {shown.orders}")
   }
 
-  row
+  shown.cues
 }
 
-// **Rehearsals come true.** `life` is an octopus before each tick, from when `steps` were put after
-// its `earlier` plan. As long as it carries on, each row has the step that it takes, the rock and
-// the edges that it then has, and what the grouper who is watching adds to its alarm.
-pub proof fn rehearsals_come_true(
-  life: [Octopus],
-  earlier: [Step],
-  steps: [Step],
-  at: Size,
-  reef: Reef,
-  now: Size,
-) {
-  require at < steps.size, life.size == earlier.size + at + 1, life[0].plan == earlier + steps
-  require every tick in 1..life.size { life[tick].carries_on_from(life[tick - 1]) }
-
-  spec row = rows_for(life[0].pose.after_all(earlier), steps, reef)[at]
-  spec me = life[life.size - 1]
-  claim row.step == me.next_step()
-    and row.place == me.next_pose().place
-    and row.glare == me.next_pose().glare(reef)
-  claim (me.next_sighting(reef, now)?.suspicion else 0)
-    == if groupers.watcher(row.place, now) is some(it) { row.alarms[it.distance] } else { 0 }
-
-  plan = earlier + steps
-  prove every tick in 0..life.size {
-    life[tick].plan == plan[tick..] and life[tick].pose == life[0].pose.after_all(plan[..tick])
-  }
-
-  prove plan[..life.size] == earlier + steps[..at + 1]
-  octopus.steps_join(life[0].pose, earlier, steps[..at + 1])
-  prove me.next_pose() == life[0].pose.after_all(plan[..life.size])
+pub fn Rehearsed.has_steps_of(self, cues: [Cue]) -> Bool {
+  orders.fixed_steps(@cues) == orders.fixed_steps(cues)
 }
-
-// The outlooks stop at the row that's spotted, so there may be fewer of them.
-fn table_text(shown: [Row], outlooks: [Outlook]) -> Text {
-  var lines: List<Text> = [
-    "tick  step                       rock  edges  alarm from 2, 1  watcher,   alarm",
-    "                                              or 0 rocks away  distance   after",
-  ]
-  for at, row in shown {
-    step = orders.step_text(row.step).pad_end(25)
-    outlook = if outlooks.get(at) is some(it) { outlook_text(it) } else { "" }
-    lines.push(
-      "{column(at + 1, 4)}  {step}{column(row.place, 6)}{column(row.glare, 7)}  {risk_text(row).pad_end(17)}{outlook}"
-    )
-  }
-
-  drawing.page(lines)
-}
-
-fn outlook_text(outlook: Outlook) -> Text {
-  watcher = if outlook.watcher is some(it) {
-    "{it.grouper.title.pad_end(5)} {it.distance}"
-  } else {
-    "-"
-  }
-
-  alarm = if outlook.alarm == octopus.alarm_limit { "spotted" } else { "{outlook.alarm}" }
-  watcher.pad_end(8) + alarm.pad_start(8)
-}
-
-fn risk_text(row: Row) -> Text {
-  if row.place == places.den { return "safe in the den" }
-  if row.alarms.all(alarm => alarm == 0) { return "unnoticed" }
-  row.alarms.reversed().map(alarm => "+{alarm}".pad_end(5)).join("")
-}
-
-fn column(number: Int, width: Int) -> Text { "{number}".pad_start(width) }

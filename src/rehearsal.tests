@@ -1,6 +1,5 @@
 import ./helpers { Play, ready_to_hunt, stripy }
 import ./notation
-import ./refusal { Refusal }
 import ./skin { Change }
 
 // ## What try shows

@@ -7,6 +7,8 @@ import ./commands { Session }
 import ./game { Shared }
 import ./help
 import ./names { Name }
+import ./refusal { Refusal }
+import ./rehearsal
 import ./views
 
 const max_players = 200
@@ -87,9 +89,8 @@ fn next_line(edit connection: listener.Connection, edit session: Session) -> Lis
     news_added,
     () => shared_state.read(Shared, game => game.has_news(session.name)),
   ) catch :too_long {
-    // Only the line's start has arrived, which may be too little to tell it from a `try`.
-    start = tidy(connection.buffered())
-    session.note_refusal(if "try".starts_with(start) { "try" } else { start })
+    // This line never reaches `commands.run`, but it's still a refused `try` if it began as one.
+    if rehearsal.may_be_try(tidy(connection.buffered())) { session.rehearsed = none }
     skip_long_line(edit connection)
     connection.send(too_long)
     none
@@ -129,17 +130,24 @@ fn join(word: Str) -> Seat {
 
 fn tidy(line: [u8]) -> Text { line.utf8_lossy().trim().lower_ascii() }
 
+// A refusal drops the draft of the game, but not of the session, where a `try` clears the
+// rehearsal.
+data Refused { refusal: Refusal, session: Session }
+
 fn answer(edit session: Session, line: Str) -> Text {
   (reply, next) = shared_state.change(Shared, (game, tx) => {
     // News that came in with the line goes first, or an old price could follow the market's own.
     earlier = if game.has_news(session.name) { game.take_news(session.name) } else { "" }
     var draft = copy session
-    text = commands.run(edit game, edit draft, line)
+    text = commands.run(edit game, edit draft, line) catch refusal {
+      fail Refused { refusal, session: draft }
+    }
+
     tx.wake_all(news_added)
     (earlier + text, draft)
-  }) catch refusal {
-    session.note_refusal(line)
-    return refusal.reply()
+  }) catch refused {
+    session = refused.session
+    return refused.refusal.reply()
   }
 
   session = next
