@@ -194,7 +194,7 @@ fn Player.tell(edit self, line: Str) {
 // relisting or repricing in a loop.
 fn Game.tell_everyone(edit self, line: Str) {
   claim identical(self, Game { ..old self, players: @players, announcements: @announcements })
-  claim for_everyone(old self, self, (was, it) => identical(it, Player { ..was, news: it.news }))
+  claim @players_differ_only_in_news_from(old self)
 
   if @announcements >= max_announcements { return }
   @announcements += 1
@@ -205,7 +205,7 @@ pub fn Game.has_news(self, name: Name) -> Bool { not @players.at(name).news.is_e
 
 pub fn Game.take_news(edit self, name: Name) -> Text {
   claim identical(self, Game { ..old self, players: @players })
-  claim for_everyone(old self, self, (was, it) => identical(it, Player { ..was, news: it.news }))
+  claim @players_differ_only_in_news_from(old self)
 
   replace(edit @players.at_to_edit(name).news, "")
 }
@@ -237,6 +237,10 @@ pub spec fn for_everyone(before: Game, after: Game, holds: fn(Player, Player) ->
       else => false
     }
   }
+}
+
+spec fn Game.players_differ_only_in_news_from(self, before: Game) -> Bool {
+  for_everyone(before, self, (was, it) => identical(it, Player { ..was, news: it.news }))
 }
 
 // Every other player keeps their place in the game, their plan, their disguises, their listings and

@@ -106,7 +106,7 @@ pub fn Game.reprice(edit self, seller: Name, number: Int, price: Size) {
     other == number or identical(@listings.get(other), (old @listings).get(other))
   }
 
-  claim for_everyone(old self, self, (was, it) => identical(it, Player { ..was, news: it.news }))
+  claim @players_differ_only_in_news_from(old self)
   claim @spares_all_but(seller, old self) and @has_savings_of(old self)
 
   listing = @own_listing(seller, number)
@@ -183,6 +183,8 @@ pub fn Game.buy(edit self, buyer: Name, number: Int, label: Name) {
   claim if succeeds { @has_sold(number, buyer, old self) }
   claim @spares_all_but(buyer, old self)
 
+  // The order below is the order of refusals, and a rise in price has to come last. So this pays
+  // and fills the wardrobe first, on copies that are only put back once nothing can refuse.
   listing = @listing(number)
   if listing.seller == buyer { fail refusal.because("That's your own listing.") }
   var customer = copy @players.at(buyer), seller = copy @players.at(listing.seller)

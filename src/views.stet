@@ -125,13 +125,13 @@ fn sighting_summary(sighting: Sighting, glare: Size) -> Text {
 }
 
 pub fn wardrobe(game: Game, name: Name) -> Text {
-  listing = game.wardrobe(name).listing()
-  if listing.is_empty() { "Your wardrobe is empty.\n" } else { listing }
+  designs = game.wardrobe(name).design_lines()
+  if designs.is_empty() { "Your wardrobe is empty.\n" } else { designs }
 }
 
 pub fn farewell(game: Game, name: Name) -> Text {
-  listing = game.wardrobe(name).listing()
-  keepsake = if listing.is_empty() { "" } else { "Paste these in next time:\n{listing}" }
+  designs = game.wardrobe(name).design_lines()
+  keepsake = if designs.is_empty() { "" } else { "Paste these in next time:\n{designs}" }
   "{keepsake}You leave with {news.crab_count(game.octopus(name).banked)}. Goodbye.\n"
 }
 

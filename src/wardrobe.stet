@@ -32,7 +32,7 @@ pub fn Wardrobe.forget(edit self, name: Name) {
 }
 
 // Lists the disguises as the commands that would make them again.
-pub fn Wardrobe.listing(self) -> Text {
+pub fn Wardrobe.design_lines(self) -> Text {
   @disguises.map((name, disguise) => design_line(name, disguise)).sorted().join("")
 }
 

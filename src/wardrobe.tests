@@ -51,7 +51,7 @@ pub fn check_undo(reply: Str, before: Wardrobe, play: Play, name: Name) {
   expect reply.count("To undo") == changed.size
   for label in changed {
     undo = reply.lines()[1].strip_prefix("To undo: ") else panic("the undo isn't the second line")
-    expect undo.starts_with("design {label} ") and before.listing().lines().has(undo)
+    expect undo.starts_with("design {label} ") and before.design_lines().lines().has(undo)
 
     var undone = copy play
     _ = undone.send(name, undo)
