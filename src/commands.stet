@@ -40,14 +40,14 @@ pub fn run(edit game: Game, edit session: Session, line: Str) -> Text {
   // **No bait and switch.** Only `price` changes a price, and the most that a player can be charged
   // goes up only as they're shown the market.
   claim game.keeps_prices_of(old game) or line.words().list() is ["price", _, _]
-  claim game.keeps_quotes_of(old game)
+  claim game.honors_quotes_of(old game, apart_from: none)
     or (succeeds
-      and game.keeps_quotes_of_all_but(me, old game)
-      and game.quotes_present_prices(me)
+      and game.honors_quotes_of(old game, apart_from: me)
+      and game.has_fresh_quotes(me)
       and any place: Place { result == views.market(game, place) })
 
   claim if succeeds and line.words().list() is ["market"] | ["market", _] {
-    game.quotes_present_prices(me)
+    game.has_fresh_quotes(me)
   }
 
   claim if line == "why" { succeeds and result == views.why(game, me, session.ink) }
@@ -163,7 +163,7 @@ fn parse_count(word: Str) -> Size {
 }
 
 fn browse(edit game: Game, name: Name, place: Place) -> Text {
-  game.note_prices_seen(name)
+  game.refresh_quotes(name)
   views.market(game, place)
 }
 

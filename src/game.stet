@@ -1,6 +1,6 @@
 // The state that all connections share. A change runs on a draft, so if it's refused or it panics,
 // the game stays as it was.
-part hunts, market, ticks
+part hunts, market, quotes, ticks
 
 import shared_state { SharedState, Table, Visitor }
 import ./crabs { Nests }
@@ -26,8 +26,8 @@ pub data Player {
   wardrobe: Wardrobe = Wardrobe(),
   watcher: Watcher? = none,
   last_sighting: Sighting? = none,
-  edition_seen: Size = 0,  // of the market, when this player last looked at it, or else arrived
-  news: Text = "",         // the lines that this player has yet to be sent
+  quoted_at: Size = 0,  // the game's `price_changes` at this player's last `market`, or arrival
+  news: Text = "",      // the lines that this player has yet to be sent
 }
 
 pub type Game {
@@ -37,7 +37,7 @@ pub type Game {
   pub readonly players: Table<Name, Player> = Table(),
   pub readonly listings: Table<Int, Listing> = Table(),
   listing_count: Size = 0,
-  edition: Size = 0,  // of the market
+  price_changes: Size = 0,
   announcements: Size = 0,
 }
   // Every listing has a number that was given out, and a seller who is here to be paid.
@@ -45,14 +45,14 @@ pub type Game {
     if @listings.get(number) is some(it) { number <= @listing_count and @players.has(it.seller) }
   }
 
-  // Nobody has seen a future edition of the market, and earlier prices belong to past ones.
+  // Nobody was quoted in the future, and a listing's old quotes are from before a change of price.
   claim every name: Name {
-    if @players.get(name) is some(it) { it.edition_seen <= @edition }
+    if @players.get(name) is some(it) { it.quoted_at <= @price_changes }
   }
 
   claim every number: Int {
     if @listings.get(number) is some(it) {
-      every seen, _ in it.earlier_lows { seen < @edition }
+      every quoted_at, _ in it.old_quotes { quoted_at < @price_changes }
     }
   }
 
@@ -67,7 +67,7 @@ pub type Game {
   claim every pub method except [reprice] { @keeps_prices_of(old self) }
 
   // **No bait and switch.** Only a look at the market raises the most that a player can be charged.
-  claim every pub method except [note_prices_seen] { @keeps_quotes_of(old self) }
+  claim every pub method except [refresh_quotes] { @honors_quotes_of(old self, apart_from: none) }
 
   // **Only in a tick.** Nothing else changes a skin, a place, an alarm or what `why` shows.
   claim every pub method except [tick] { @is_at_rest_since(old self) }
@@ -100,12 +100,12 @@ pub fn Game.join(edit self, name: Name) {
       and it.last_sighting is none
   }
 
-  claim if succeeds { @quotes_present_prices(name) }
+  claim if succeeds { @has_fresh_quotes(name) }
   claim @spares_all_but(name, old self)
 
   if @players.has(name) { fail refusal.because("That name is taken.") }
   @tell_everyone("{name} slips into the den.")
-  @players.put(name, Player { edition_seen: @edition })
+  @players.put(name, Player { quoted_at: @price_changes })
 }
 
 pub fn Game.leave(edit self, name: Name) {

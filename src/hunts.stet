@@ -48,7 +48,7 @@ spec fn Player.is_same_but_for_catch(self, was: Player) -> Bool {
   @octopus.is_same_but_for_catch(was.octopus)
     and @last_sighting == was.last_sighting
     and identical(@wardrobe, was.wardrobe)
-    and @edition_seen == was.edition_seen
+    and @quoted_at == was.quoted_at
 }
 
 proof fn catches_change_no_winner(before: Game, after: Game) {

@@ -1,5 +1,5 @@
-// Where players sell copies of their disguises for banked crabs. Each change of price makes a new
-// edition of the market, and nobody pays more than a listing has cost since the last one they saw.
+// Where players sell copies of their disguises for banked crabs. quotes.stet protects a buyer from
+// a rise in price.
 part of game
 
 const max_listings_each = 5
@@ -11,14 +11,8 @@ pub data Listing {
   label: Name,
   disguise: Skin,
   price: Size,
-  // Its lowest earlier price since each edition that a player was on when the price last changed.
-  earlier_lows: Map<Size, Size> = Map(),
-}
-
-fn Listing.lowest_since(self, edition: Size) -> Size {
-  claim result <= @price
-
-  min(@earlier_lows.get(edition) else @price, @price)
+  // The quotes that players had for it when its price last changed, by their `quoted_at`.
+  old_quotes: Map<Size, Size> = Map(),
 }
 
 // The numbers of a seller's listings.
@@ -74,23 +68,6 @@ fn Game.own_listing(self, seller: Name, number: Int) -> Listing {
   listing
 }
 
-// A listing's lowest price since each edition that a player is on.
-fn Game.lows_of(self, listing: Listing) -> Map<Size, Size> {
-  claim every seen, _ in result { seen <= @edition }
-  claim every name: Name {
-    if @players.get(name) is some(it) {
-      result.get(it.edition_seen) == listing.lowest_since(it.edition_seen)
-    }
-  }
-
-  everyone = @players.keys()
-  prove every name: Name { everyone.has(name) == @players.has(name) }
-  Map.of(everyone, name => {
-    seen = @players.at(name).edition_seen
-    (seen, listing.lowest_since(seen))
-  })
-}
-
 pub fn Game.reprice(edit self, seller: Name, number: Int, price: Size) {
   // **The seller's to set.** Only its seller can change a listing's price, and always can.
   claim succeeds == ((old @listings).get(number)?.seller == seller)
@@ -112,17 +89,9 @@ pub fn Game.reprice(edit self, seller: Name, number: Int, price: Size) {
   listing = @own_listing(seller, number)
   if price == listing.price { return }
 
-  @listings.put(number, Listing { ..listing, price, earlier_lows: @lows_of(listing) })
-  @edition += 1
+  @listings.put(number, Listing { ..listing, price, old_quotes: @quotes_for(listing) })
+  @price_changes += 1
   @tell_everyone("{seller} now asks {news.crab_count(price)} for {listing.label}, number {number}.")
-}
-
-// Call this only when the player is shown every listing's price.
-pub fn Game.note_prices_seen(edit self, name: Name) {
-  claim @quotes_present_prices(name) and @keeps_quotes_of_all_but(name, old self)
-  claim @spares_all_but(name, old self) and @has_savings_of(old self)
-
-  @players.at_to_edit(name).edition_seen = @edition
 }
 
 pub fn Game.unsell(edit self, seller: Name, number: Int) {
@@ -142,7 +111,7 @@ pub fn Game.unsell(edit self, seller: Name, number: Int) {
 // The buyer gets a copy, called `label`, and the listing stays up.
 pub fn Game.buy(edit self, buyer: Name, number: Int, label: Name) {
   // **Open for business.** Anyone else can buy it who has the crabs, room for it and a free label,
-  // unless it has been cheaper since they last saw the market.
+  // unless its price is above their quote.
   spec owned = (old self).wardrobe(buyer).disguises
   claim succeeds
     == ((old @listings).get(number) is some(wanted)
@@ -194,7 +163,7 @@ pub fn Game.buy(edit self, buyer: Name, number: Int, label: Name) {
 
   octopus.pay(edit customer.octopus, edit seller.octopus, listing.price)
   customer.wardrobe.put(label, listing.disguise)
-  if listing.price > listing.lowest_since(customer.edition_seen) {
+  if listing.price > listing.quote(customer.quoted_at) {
     fail refusal.because(
       "The price has gone up to {news.crab_count(listing.price)}. Type market before you buy."
     )
@@ -230,40 +199,6 @@ pub spec fn Game.keeps_prices_of(self, before: Game) -> Bool {
   every number: Int {
     if before.listings.get(number) is some(was) and @listings.get(number) is some(it) {
       it.price == was.price
-    }
-  }
-}
-
-// The most that a player can be charged for a listing.
-spec fn Game.quote(self, name: Name, number: Int) -> Size? {
-  (try @listings.get(number)).lowest_since((try @players.get(name)).edition_seen)
-}
-
-pub spec fn Game.quotes_present_prices(self, name: Name) -> Bool {
-  opaque
-
-  every number: Int { @quote(name, number) == @listings.get(number)?.price }
-}
-
-pub spec fn Game.keeps_quotes_of(self, before: Game) -> Bool {
-  opaque
-
-  every name: Name { @quotes_lowest_prices(name, before) }
-}
-
-pub spec fn Game.keeps_quotes_of_all_but(self, actor: Name, before: Game) -> Bool {
-  opaque
-
-  every name: Name { name == actor or @quotes_lowest_prices(name, before) }
-}
-
-// Each of this player's quotes is as it was, unless the price has fallen below it.
-spec fn Game.quotes_lowest_prices(self, name: Name, before: Game) -> Bool {
-  every number: Int {
-    if before.quote(name, number) is some(was)
-        and @players.has(name)
-        and @listings.get(number) is some(it) {
-      @quote(name, number) == min(was, it.price)
     }
   }
 }

@@ -311,7 +311,7 @@ test "changing a price over and over doesn't make its listing grow" {
     _ = play.send("ann", "market")
   }
 
-  expect play.game.listings.at(1).earlier_lows.size <= play.game.players.size()
+  expect play.game.listings.at(1).old_quotes.size <= play.game.players.size()
 }
 
 // ## Against a plain market, through the lines that players type and read

@@ -96,5 +96,5 @@ spec fn Player.follows(self, was: Player, reef: Reef, now: Size) -> Bool {
   @octopus.follows(was.octopus, reef, now)
     and @last_sighting == (was.octopus.next_sighting(reef, now) else was.last_sighting)
     and identical(@wardrobe, was.wardrobe)
-    and @edition_seen == was.edition_seen
+    and @quoted_at == was.quoted_at
 }

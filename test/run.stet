@@ -41,7 +41,7 @@ fn main() {
   market = ask(clients[0], "market 59\nplan", "nothing planned")
   if market.count("against rock 59") != 5 * players { panic("some listings are missing") }
 
-  // Everyone looks at the market and raises all of their prices, so no two saw the same edition.
+  // Everyone looks at the market and raises all of their prices, so no two share their quotes.
   for i, client in clients {
     rises = List.filled_by(5, at => "price {5 * i + at + 1} {Size.largest()}\n").join("")
     heard = ask(client, "market\n{rises}plan", "nothing planned")
