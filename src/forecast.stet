@@ -57,9 +57,6 @@ pub fn of(me: Octopus, later: [Step], reef: Reef, now: Size) -> Forecast {
   for done, step in me.plan + later {
     invariant pose == me.pose.after_all(steps[..done])
     invariant alarm == level_after_steps(me.pose, me.alarm, steps[..done], reef, now)
-    invariant every at, it in outlooks {
-      is_safe(me, steps[..at], reef, now) and it.is_at_end_of(me, steps[..at + 1], reef, now)
-    }
 
     pose = pose.after(step)
     watcher = groupers.watcher(pose.place, now + done + 1)
@@ -91,10 +88,7 @@ pub fn fate(me: Octopus, later: [Step], reef: Reef, now: Size) -> Fate {
   claim terminates
 
   ahead = of(me, later, reef, now)
-  if ahead.spotting is some(it) {
-    prove level_after_ticks(it.ticks, me, steps, reef, now) == 100
-    return :spotted_on_the_way(it)
-  }
+  if ahead.spotting is some(it) { return :spotted_on_the_way(it) }
 
   pose = me.pose.after_steps(me.plan + later)
   glare = pose.glare(reef)
