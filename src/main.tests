@@ -3,7 +3,7 @@ import net
 import tasks
 import server/scenarios { checkpoint, close, send_sigterm, wait, write_bytes }
 import ./help
-import ./helpers { stripy, stripy_slots }
+import ./helpers { Play, stripy, stripy_slots }
 
 fn with_server(scenario: fn()) {
   scenarios.run(main, settings: ["--listen", "127.0.0.1:8090", "--tick", "10s"], scenario)
@@ -541,4 +541,47 @@ test "everything that the welcome suggests works" with scenarios {
       expect not reply.is_empty() and not reply.starts_with("!")
     }
   })
+}
+
+// ## The first hunt in README.md
+
+const readme: Str = embed "../README.md"
+
+// It's all that the page has in fenced blocks.
+fn first_hunt() -> Text {
+  var hunt = ""
+  for at, part in readme.split_text("```\n").list() {
+    if at % 2 == 1 { hunt.add(part) }
+  }
+
+  hunt
+}
+
+fn typed_in(hunt: Str) -> List<Text> {
+  hunt.lines().filter(line => line.starts_with("> ")).map(line => copy line[2..])
+}
+
+test "the first hunt runs as shown" with scenarios {
+  with_server(() => {
+    hunt = first_hunt()
+    var screen = receive("ann")
+    for line in typed_in(hunt) { screen.add("> {line}\n{send("ann", line)}") }
+    wait(300s)
+    screen.add(receive("ann"))
+    expect screen.ends_with("* You bank 2 crabs, and now have 2.\n")
+
+    var rest = screen[..]
+    for shown in hunt.split_text("…\n") {
+      expect rest.contains(shown)
+      rest = rest.cut_text(shown).1 else panic("it was just found")
+    }
+  })
+}
+
+test "the first hunt banks two crabs whenever it starts in the first 170 ticks" {
+  var play = Play(["ann"])
+  play.pass(each(0..=170))
+  for line in typed_in(first_hunt())[1..] { _ = play.send("ann", line) }
+  play.pass(60)
+  expect play.game.octopus("ann").banked == 2
 }
